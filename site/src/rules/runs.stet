@@ -1,0 +1,78 @@
+// A value for every meter of a road, kept as the runs over which it doesn't change.
+
+// A run has the meters from `from` up to, but not including, `to`.
+pub data Run<T> { from: Size, to: Size, value: T }
+
+pub type Runs<T: Equal + Copy + Owned> { pub readonly all: List<Run<T>>, pub readonly length: Size }
+  // The runs cover the road exactly: they start at 0, end at its length, and meet end to end.
+  claim if @all.is_empty() {
+    @length == 0
+  } else {
+    @all[0].from == 0 and @all[@all.size - 1].to == @length
+  }
+  claim every run in @all { run.from < run.to <= @length }
+  claim every i in 1..@all.size { @all[i - 1].to == @all[i].from }
+  // No meter is left out, and none is in two runs.
+  claim every meter in 0..@length {
+    any run in @all { run.from <= meter < run.to }
+  }
+  claim every later in 0..@all.size {
+    every earlier in 0..later { @all[earlier].to <= @all[later].from }
+  }
+  // Neighbors with the same value are one run.
+  claim every i in 1..@all.size { @all[i - 1].value != @all[i].value }
+
+pub fn Runs.new<T: Equal + Copy + Owned>() -> Runs<T> { Runs { all: [], length: 0 } }
+
+pub fn Runs.at(self, meter: Int) -> T? {
+  claim (result is not none) == (0 <= meter < @length)
+  claim every run in @all {
+    if run.from <= meter < run.to { result == some(run.value) }
+  }
+
+  for run in @all {
+    if run.from <= meter < run.to { return run.value }
+  }
+
+  none
+}
+
+// Carries the road on as far as `to`. It does nothing if the road is already that long.
+pub fn Runs.extend(edit self, to: Size, value: T) {
+  claim @length == max(old @length, to)
+  claim every meter in 0..old @length { @at(meter) == old @at(meter) }
+  claim every meter in (old @length)..to { @at(meter) == some(value) }
+
+  if to <= @length { return }
+  last = @all.size - 1
+  if last >= 0 and @all[last].value == value {
+    @all[last].to = to
+  } else {
+    @all.push(Run { from: @length, to, value })
+  }
+
+  @length = to
+}
+
+// Gives each meter a new value, and joins the neighbors that come out the same.
+pub fn Runs.map<T: Equal + Copy + Owned, U: Equal + Copy + Owned>(
+  self,
+  convert: pure fn(T) -> U,
+) -> Runs<U> {
+  claim result.length == @length
+  claim every meter in 0..@length {
+    @at(meter) is some(value) and result.at(meter) == some(convert(value))
+  }
+
+  var converted = Runs<U>.new()
+  for i, run in @all {
+    invariant converted.length == if i == 0 { 0 } else { @all[i - 1].to }
+    invariant every meter in 0..converted.length {
+      @at(meter) is some(value) and converted.at(meter) == some(convert(value))
+    }
+
+    converted.extend(run.to, convert(run.value))
+  }
+
+  converted
+}
