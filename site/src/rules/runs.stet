@@ -3,6 +3,8 @@
 // A run has the meters from `from` up to, but not including, `to`.
 pub data Run<T> { from: Size, to: Size, value: T }
 
+pub fn Run.has(self, meter: Int) -> Bool { @from <= meter < @to }
+
 pub type Runs<T: Equal + Copy + Owned> { pub readonly all: List<Run<T>>, pub readonly length: Size }
   // The runs cover the road exactly: they start at 0, end at its length, and meet end to end.
   claim if @all.is_empty() {

@@ -1,0 +1,57 @@
+// The four questions that are asked about a road, and what a volunteer can answer.
+
+pub type Topic = way | sight | surface | water
+
+pub type Way = road | street | track | path | unsure
+pub type Sight = trees | cloud | shadow | clear
+pub type Surface = paved | unpaved | unsure
+pub type Water = bridge | ford | culvert | unsure | dry
+
+pub type Answer = way(Way) | sight(Sight) | surface(Surface) | water(Water)
+
+pub fn Answer.topic(self) -> Topic {
+  match self {
+    :way(_) => :way
+    :sight(_) => :sight
+    :surface(_) => :surface
+    :water(_) => :water
+  }
+}
+
+// The answer that stands wherever she hasn't marked anything.
+pub fn Topic.blank(self) -> Answer { Seen {}.answer_to(self) }
+
+pub fn Answer.is_blank(self) -> Bool { self == @topic().blank() }
+
+// All that she has said about one spot on the road.
+pub data Seen {
+  way: Way = :unsure,
+  sight: Sight = :clear,
+  surface: Surface = :unsure,
+  water: Water = :dry,
+}
+
+pub fn Seen.answer_to(self, topic: Topic) -> Answer {
+  claim result.topic() == topic
+
+  match topic {
+    :way => :way(@way)
+    :sight => :sight(@sight)
+    :surface => :surface(@surface)
+    :water => :water(@water)
+  }
+}
+
+pub fn Seen.answered(self, answer: Answer) -> Seen {
+  // An answer to one question never changes the answer to another.
+  claim every topic: Topic {
+    result.answer_to(topic) == if topic == answer.topic() { answer } else { @answer_to(topic) }
+  }
+
+  match answer {
+    :way(way) => Seen { ..self, way }
+    :sight(sight) => Seen { ..self, sight }
+    :surface(surface) => Seen { ..self, surface }
+    :water(water) => Seen { ..self, water }
+  }
+}

@@ -1,0 +1,97 @@
+// A volunteer's answers along one road, and the ways in which she can change them.
+import ./answers { Answer, Seen, Topic }
+import ./runs { Run, Runs }
+
+// One answer, with where it starts and stops.
+pub type Mark = Run<Answer>
+
+pub data Survey { seen: Runs<Seen> }
+
+pub fn Survey.new(length: Size) -> Survey {
+  claim result.length() == length
+
+  var seen = Runs<Seen>.new()
+  seen.extend(length, Seen {})
+  Survey { seen }
+}
+
+pub fn Survey.length(self) -> Size { @seen.length }
+
+// Her answers to one question, from one end of the road to the other.
+pub fn Survey.lane(self, topic: Topic) -> Runs<Answer> { @seen.map(seen => seen.answer_to(topic)) }
+
+pub fn Survey.marks(self, topic: Topic) -> List<Mark> {
+  @lane(topic).all.filter(mark => not mark.value.is_blank())
+}
+
+// Any part of the mark that's past the end of the road is left out.
+pub fn Survey.add(edit self, mark: Mark) {
+  claim @length() == old @length()
+  claim every meter in 0..@length() {
+    if mark.has(meter) {
+      old @seen.at(meter) is some(before) and @seen.at(meter) == some(before.answered(mark.value))
+    } else {
+      @seen.at(meter) == old @seen.at(meter)
+    }
+  }
+
+  var marked = Runs<Seen>.new()
+  for i, run in @seen.all {
+    invariant marked.length == if i == 0 { 0 } else { @seen.all[i - 1].to }
+    invariant every meter in 0..marked.length {
+      @seen.at(meter) is some(before)
+        and marked.at(meter)
+          == some(if mark.has(meter) { before.answered(mark.value) } else { before })
+    }
+
+    // A run has a part before the mark, a part in it and a part after it. Any may be empty.
+    marked.extend(min(run.to, mark.from), run.value)
+    marked.extend(min(run.to, mark.to), run.value.answered(mark.value))
+    marked.extend(run.to, run.value)
+  }
+
+  @seen = marked
+}
+
+pub fn Survey.remove(edit self, mark: Mark) {
+  claim @length() == old @length()
+  claim every meter in 0..@length() { mark.has(meter) or @seen.at(meter) == old @seen.at(meter) }
+
+  @add(Mark { ..mark, value: mark.value.topic().blank() })
+}
+
+// Moves a mark or changes its answer. Where it no longer reaches, the question is left blank.
+pub fn Survey.revise(edit self, before: Mark, after: Mark) {
+  claim @length() == old @length()
+  claim every meter in 0..@length() {
+    before.has(meter) or after.has(meter) or @seen.at(meter) == old @seen.at(meter)
+  }
+
+  @remove(before)
+  @add(after)
+}
+
+// Gives one stretch new answers, and leaves every other meter of the road as it was.
+pub fn Survey.correct(edit self, from: Size, to: Size, corrections: [Answer]) {
+  claim @length() == old @length()
+  claim every meter in 0..@length() { from <= meter < to or @seen.at(meter) == old @seen.at(meter) }
+
+  for answer in corrections { @add(Mark { from, to, value: answer }) }
+}
+
+// Moves the far end of the road. Answers stay at their distances, and any new part is blank.
+pub fn Survey.resize(edit self, length: Size) {
+  claim @length() == length
+  claim every meter in 0..length { @seen.at(meter) == some(old @seen.at(meter) else Seen {}) }
+
+  var resized = Runs<Seen>.new()
+  for i, run in @seen.all {
+    invariant resized.length == if i == 0 { 0 } else { min(@seen.all[i - 1].to, length) }
+    invariant every meter in 0..resized.length { resized.at(meter) == @seen.at(meter) }
+
+    resized.extend(min(run.to, length), run.value)
+  }
+
+  resized.extend(length, Seen {})
+  @seen = resized
+}
