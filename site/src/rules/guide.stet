@@ -1,0 +1,91 @@
+// The sample labeling guide, which turns what was seen into labels in OpenStreetMap's style.
+import ./answers { Seen, Way }
+import ./runs { Run, Runs }
+import ./survey { Survey }
+
+pub table Label    | key: Str  | value: Str                     | reason: Str {
+  minor_road       | "highway" | "unclassified"                 | "A road between places. “Unclassified” means minor, not unknown."
+  street           | "highway" | "residential"                  | "A street that serves the homes along it."
+  track            | "highway" | "track"                        | "Wide enough for a vehicle, and leads to fields or forest."
+  path             | "highway" | "path"                         | "Too narrow for a car."
+  unknown_way      | "highway" | "road"                         | "A stand-in until someone knows what kind of way it is."
+  paved            | "surface" | "paved"                        | "You saw a sealed surface."
+  unpaved          | "surface" | "unpaved"                      | "You saw earth, sand or gravel."
+  bridge           | "bridge"  | "yes"                          | "You saw a deck over the water."
+  above            | "layer"   | "1"                            | "Says that the bridge is above the stream."
+  ford             | "ford"    | "yes"                          | "You saw the way go through the water, so rain may close it."
+  guessed_line     | "fixme"   | "not visible, line is a guess" | "Warns the next mapper that you couldn’t see this part."
+  guessed_crossing | "fixme"   | "water crossing, type unknown" | "You couldn’t tell how it crosses, so it gets neither bridge nor ford."
+  guessed_both     | "fixme"   | "not visible, line and water crossing are guesses" | "A crossing that you couldn’t see gets neither bridge nor ford."
+}
+
+pub fn Label.text(self) -> Text { "{@key}={@value}" }
+
+// Different labels read differently, so stretches that aren't joined never look alike.
+claim every a: Label {
+  every b: Label { a == b or a.key != b.key or a.value != b.value }
+}
+
+pub type Stretch = Run<List<Label>>
+
+table highway_label(way: Way) -> Label {
+  :road   => :minor_road
+  :street => :street
+  :track  => :track
+  :path   => :path
+  :unsure => :unknown_way
+}
+
+// The labels always come in the same order, so that equal sets of them are equal lists.
+pub fn labels(seen: Seen) -> List<Label> {
+  spec is_visible = seen.sight == :clear
+  claim result.has(:paved) == (is_visible and seen.surface == :paved)
+  claim result.has(:unpaved) == (is_visible and seen.surface == :unpaved)
+  claim result.has(:bridge) == (is_visible and seen.water == :bridge)
+  claim result.has(:ford) == (is_visible and seen.water == :ford)
+  claim result.any(label => label.key == "fixme") == (not is_visible or seen.water == :unsure)
+
+  var found: List<Label> = [highway_label(seen.way)]
+  if seen.sight != :clear {
+    found.push(if seen.water == :dry { :guessed_line } else { :guessed_both })
+    return found
+  }
+
+  match seen.surface {
+    :paved => found.push(:paved)
+    :unpaved => found.push(:unpaved)
+    :unsure => {}
+  }
+
+  match seen.water {
+    :bridge => found.extend([:bridge, :above])
+    :ford => found.push(:ford)
+    :unsure => found.push(:guessed_crossing)
+    // A culvert is labeled on the stream, and not on the road over it.
+    :culvert | :dry => {}
+  }
+
+  found
+}
+
+// The type of the result says that the stretches have no gaps or overlaps, and that neighbors with
+// identical labels are joined.
+pub fn stretches(survey: Survey) -> Runs<List<Label>> {
+  claim result.length == survey.length()
+  claim every stretch in result.all {
+    every meter in stretch.from..stretch.to {
+      survey.seen.at(meter) is some(seen) and stretch.value == labels(seen)
+    }
+  }
+
+  // Nobody is told of a surface, a bridge or a ford on a stretch with even one hidden meter.
+  claim every stretch in result.all {
+    every label in stretch.value {
+      if label.key == "surface" or label.key == "bridge" or label.key == "ford" {
+        every meter in stretch.from..stretch.to { survey.seen.at(meter)?.sight == some(:clear) }
+      }
+    }
+  }
+
+  survey.seen.map(labels)
+}
