@@ -1,0 +1,57 @@
+// A road with its names, and the texts about it that a volunteer passes on.
+import unicode
+import ./doubts
+import ./guide { Stretch }
+import ./survey { Survey }
+
+pub const longest = 100_000
+
+pub type Length = Int where 1 <= it <= longest, "Give a whole number of meters, from 1 to 100,000."
+
+// `start` and `end` are landmarks. Any of the three names may be left blank.
+pub data Road { name: Text = "", start: Text = "", end: Text = "", survey: Survey }
+  where 1 <= survey.seen.length <= longest
+
+fn or_else(name: Str, fallback: Str) -> Text {
+  trimmed = unicode.trim(name)
+  if trimmed.is_empty() { fallback } else { trimmed }
+}
+
+pub fn Road.title(self) -> Text { or_else(@name, "Unnamed road") }
+pub fn Road.start_name(self) -> Text { or_else(@start, "the start") }
+pub fn Road.end_name(self) -> Text { or_else(@end, "the end") }
+
+pub fn meters(distance: Int) -> Text { "{distance.with_commas()} m" }
+pub fn span_text(from: Int, to: Int) -> Text { "{from.with_commas()}–{meters(to)}" }
+
+// One key=value to a line, which is what map editors take as a paste.
+pub fn labels_text(stretch: Stretch) -> Text { stretch.value.map(label => label.text()).join("\n") }
+
+fn Road.heading(self) -> Text {
+  "{@title()}. Distances are from {@start_name()}, going toward {@end_name()}."
+}
+
+pub fn Road.stretches_text(self) -> Text {
+  var text = "Labels for {@heading()}"
+  for i, stretch in guide.stretches(@survey).all {
+    text += "\n\nStretch {i + 1}: {span_text(stretch.from, stretch.to)}\n{labels_text(stretch)}"
+  }
+
+  text
+}
+
+pub fn Road.questions_text(self) -> Text {
+  var text = "Questions about {@heading()}\n"
+  for i, asked in doubts.questions(@survey) {
+    text += "\n{i + 1}. At {span_text(asked.from, asked.to)}: {asked.value.question}"
+  }
+
+  text
+}
+
+pub fn Road.splitting_advice(self) -> Text {
+  points = guide.stretches(@survey).all[1..].map(stretch => meters(stretch.from))
+  last = points.last() else return "Your line needs no splitting."
+  if points.size == 1 { return "Split your line at {last}." }
+  "Split your line at {points[..points.size - 1].join(", ")} and {last}."
+}
