@@ -1,6 +1,6 @@
 @import "stet/look";
 
-@palette { color: #b4451f; gray: warm }
+@palette { color: #17687a; gray: warm }
 
 :root {
   --radius: 8px;
@@ -22,3 +22,11 @@ h1 { font-size: clamp(1.6rem, 4vw, 2rem); }
 h2 { font-size: 1.35rem; }
 
 .masthead { display: flex; flex-wrap: wrap; gap: 0.75rem 1.5rem; align-items: center; justify-content: space-between; }
+
+.paper { padding: 0.9rem 1.25rem 1.1rem; border: 1px solid var(--border); border-radius: 12px; background: var(--card); }
+.steps { padding-top: 0.25rem; }
+.steps [role=tabpanel] { margin: 0; padding-top: 0.9rem; }
+.prose { max-width: 46rem; font-size: 0.95rem; }
+
+/* The heading takes the focus only so that a screen reader reads out the new step. */
+#step-heading { outline: none; }

@@ -1,5 +1,10 @@
-import ./picture/picture { Picture }
-import ./rules/practice
+import widgets/tabs
+import widgets/tooltips
+import ./interview { Step }
+import ./question { Question }
+import ./start { Start }
+import ./strip { Strip }
+import ./wording
 
 view Page() {
   <main>
@@ -11,6 +16,33 @@ view Page() {
         </p>
       </hgroup>
     </header>
-    <Picture survey={practice.solution()} description="The practice road" has_homes_at_ends={true}/>
+    <div class="paper"><Strip/></div>
+    <div class="paper steps"><Steps/></div>
+    <tooltips.Tooltips/>
   </main>
+}
+
+fn step_name(step: Step) -> Text {
+  match step {
+    :start => "The road"
+    :ask(topic) => "{Int(topic) + 1}. {wording.topic_name(topic)}"
+  }
+}
+
+view Steps() {
+  <tabs.Tabs
+    id="steps"
+    aria-label="Steps"
+    items={interview.steps}
+    selected={interview.step}
+    on.select={interview.go_to(value)}
+  >
+    view label(step) { {step_name(step)} }
+  </tabs.Tabs>
+  <tabs.Panel id="steps">
+    match interview.step {
+      :start => <Start/>
+      :ask(topic) => <Question key={topic} topic={topic}/>
+    }
+  </tabs.Panel>
 }

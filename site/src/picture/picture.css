@@ -5,6 +5,8 @@ polyline { fill: none; stroke-linejoin: round; }
 /* Its own layer saves repainting every tree while something is dragged over it. */
 .picture { border-radius: var(--radius); will-change: transform; }
 
+.sample { border-radius: 5px; }
+
 .ground { fill: #93a067; }
 .field.tone-0 { fill: #a9ab6e; }
 .field.tone-1 { fill: #829659; }

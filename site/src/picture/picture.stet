@@ -1,5 +1,5 @@
 // Draws a survey as the road would look from above.
-import ../rules/answers { Sight, Surface, Water, Way }
+import ../rules/answers { Answer, Seen, Sight, Surface, Water, Way }
 import ../rules/survey { Survey }
 import ./scenery { Band, band_of, height, road_y, stream_points }
 
@@ -35,6 +35,21 @@ pub view Picture(survey: Survey, description: Str, has_homes_at_ends: Bool) {
       <Crossing band={band_of(run, @scale)} water={run.value}/>
     }
     for run in @covers key run.from { <Cover band={band_of(run, @scale)} sight={run.value}/> }
+  </svg>
+}
+
+// A close-up of what one answer looks like.
+pub view Sample(answer: Answer) {
+  seen = Seen { way: :road, surface: :unpaved }.answered(answer)
+  whole = Band { left: 140.0, right: 260.0 }
+  water = Band { left: 183.0, right: 217.0 }
+
+  <svg class="sample" viewBox="150 56 100 80" aria-hidden="true">
+    <rect class="ground" x={whole.left} width={whole.width()} height={height}/>
+    if seen.water != :dry { <Stream band={water}/> }
+    <Roadway band={whole} way={seen.way} surface={seen.surface}/>
+    <Crossing band={water} water={seen.water}/>
+    <Cover band={Band { ..whole, left: 185.0 }} sight={seen.sight}/>
   </svg>
 }
 

@@ -4,6 +4,12 @@ import ./survey { Mark, Survey }
 
 const length = 800
 
+// The picture in words, for someone who can't see it.
+pub const description = "The practice road from above. It’s wide and gray until 260 m, wide and "
+  + "earth-colored until 360 m, and then two ruts. A deck spans a stream from 140 to 170 m. The "
+  + "ruts dip into water from 460 to 480 m. Trees cover them from 580 to 740 m, and a stream runs "
+  + "under those trees from 650 to 670 m."
+
 pub fn blank_road() -> Road {
   Road {
     name: "Kalema farm road",

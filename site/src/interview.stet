@@ -1,0 +1,65 @@
+// Which question she's at, and the answer that she's filling in.
+import ./desk
+import ./rules/answers { Answer, Topic }
+import ./rules/draft { Draft, Problem, Span }
+
+pub type Step = start | ask(Topic)
+
+pub const steps: List<Step> = [:start, :ask(:way), :ask(:sight), :ask(:surface), :ask(:water)]
+
+pub var step = Step.start
+pub var entry = Draft {}
+
+// A problem isn't pointed out until she has tried to mark the answer.
+var has_tried = false
+
+pub live span: Span? = some(@entry.span(desk.length)) catch _ { none }
+pub live problem = if @has_tried { problem_with(@entry, desk.length) } else { none }
+
+fn problem_with(filled: Draft, length: Size) -> Problem? {
+  _ = filled.mark(length) catch found { return found }
+  none
+}
+
+pub fn go_to(next: Step) {
+  if next == @step { return }
+  @step = next
+  clear_draft()
+}
+
+pub fn go_on() {
+  here = steps.find(@step) else panic("every step is listed")
+  go_to(steps.get(here + 1) else return)
+  Window.focus("step-heading")
+}
+
+pub fn clear_draft() {
+  @entry = if @step is :ask(topic) { Draft(desk.current.survey, topic) } else { Draft {} }
+  @has_tried = false
+}
+
+pub fn choose(answer: Answer) { @entry.choice = answer }
+
+// Returns false if the answer isn't ready to be marked.
+pub fn submit() -> Bool {
+  @has_tried = true
+  mark = @entry.mark(desk.length) catch _ { return false }
+  desk.change(road => road.survey.add(mark))
+  true
+}
+
+// These are here because only a var's own file can tie a field to it.
+pub view SpanFields() {
+  <label>
+    "Starts at"
+    <span class="input">
+      <input aria-label="Starts at" inputmode="numeric" value={edit @entry.from}/><span>"m"</span>
+    </span>
+  </label>
+  <label>
+    "Stops at"
+    <span class="input">
+      <input aria-label="Stops at" inputmode="numeric" value={edit @entry.to}/><span>"m"</span>
+    </span>
+  </label>
+}

@@ -1,0 +1,52 @@
+// The form that asks one question.
+import icons { Icon }
+import ./interview { SpanFields }
+import ./picture/picture { Sample }
+import ./rules/answers { Answer, Topic }
+import ./wording
+
+pub view Question(topic: Topic) {
+  <form class="question" on.submit={_ = interview.submit()}>
+    <hgroup>
+      <h2 id="step-heading" tabindex="-1">{wording.question(topic)}</h2>
+      <p>{wording.advice(topic)}</p>
+    </hgroup>
+    <div class="choices" role="radiogroup" aria-label="What you see">
+      for i, answer in wording.choices(topic) key i { <Choice answer={answer}/> }
+    </div>
+    <div class="where">
+      <SpanFields/>
+      <button class="primary">"Mark it"</button>
+      if interview.problem is some(problem) { <p class="danger" role="alert">{problem.message}</p> }
+      <NextButton/>
+    </div>
+  </form>
+}
+
+view Choice(answer: Answer) {
+  <label class="choice">
+    <input
+      type="radio"
+      name="choice"
+      aria-label={wording.name(answer)}
+      checked={interview.entry.choice == answer}
+      on.change={interview.choose(answer)}
+    />
+    <Sample answer={answer}/>
+    <span><strong>{wording.name(answer)}</strong><small>{wording.clue(answer)}</small></span>
+  </label>
+}
+
+// Going on mustn't quietly drop an answer that she has picked.
+view NextButton() {
+  live is_pending = interview.entry.choice is not none
+
+  <button
+    type="button"
+    class="next"
+    on.click={if not @is_pending or interview.submit() { interview.go_on() }}
+  >
+    if @is_pending { "Mark it and go on" } else { "Go on" }
+    <Icon name={icons.arrow_right}/>
+  </button>
+}

@@ -1,0 +1,50 @@
+import test_tabs { css, open_tab }
+import ./steps { fill_in, lane, mark, open_at, span }
+
+with test_tabs
+
+test "an answer shows in its lane, and the rest of the road is offered next" {
+  tab = open_at("Start labeling")
+  expect span(tab) == "0 to 800"
+  mark(tab, "Road", 0, 360)
+  expect span(tab) == "360 to 800"
+  tab.click("Track")
+  tab.click("Mark it")
+  expect lane(tab, "way") == ["Road 0–360 m", "Track 360–800 m"]
+  style = tab.attribute("Track, 360–800 m", "style") else ""
+  expect style.contains("left: 45%") and style.contains("width: 55%")
+}
+
+test "the surface question doesn't offer a hidden part" {
+  tab = open_at("2. Hidden")
+  mark(tab, "Cloud", 0, 300)
+  tab.click("Go on")
+  expect span(tab) == "300 to 800"
+}
+
+test "an answer that isn't ready is explained, and isn't marked" {
+  tab = open_at("4. Water")
+  tab.click("Mark it")
+  expect tab.is_visible("First pick what you see.")
+  tab.click("Ford")
+  expect tab.is_visible("Say where it starts and stops, in whole meters.")
+  mark(tab, "Ford", 50, 50)
+  expect tab.is_visible("It has to stop after it starts.")
+  for (from, to) in [(790, 801), (-1, 10)] {
+    mark(tab, "Ford", from, to)
+    expect tab.is_visible("That runs off the end of the road.")
+  }
+
+  expect lane(tab, "water").is_empty()
+}
+
+test "going on marks an answer that was picked, or stays if it can't" {
+  tab = open_at("1. Kind")
+  fill_in(tab, "Path", 500, 100)
+  tab.click("Mark it and go on")
+  expect tab.is_visible("What kind of way is it?")
+  tab.type("Stops at", "600")
+  tab.click("Mark it and go on")
+  expect tab.is_visible("Does it vanish anywhere?") and span(tab) == " to "
+  expect lane(tab, "way") == ["Path 500–600 m"]
+}

@@ -1,0 +1,41 @@
+// An answer that's still being filled in.
+import ./answers { Answer, Topic }
+import ./survey { Mark, Survey }
+
+pub data Span { from: Size, to: Size }
+pub data Draft { choice: Answer? = none, from: Int? = none, to: Int? = none }
+
+pub table Problem | message: Str {
+  no_choice       | "First pick what you see."
+  no_span         | "Say where it starts and stops, in whole meters."
+  backward        | "It has to stop after it starts."
+  off_road        | "That runs off the end of the road."
+}
+
+// Every part of a road has a kind and a surface, so those questions offer the next part to answer.
+pub fn Draft.new(survey: Survey, topic: Topic) -> Draft {
+  open = survey.seen.map(seen => match topic {
+    :way => seen.way == :unsure
+    :surface => seen.surface == :unsure and seen.sight == :clear
+    :sight | :water => false
+  })
+
+  next = open.all.first_where(run => run.value) else return Draft {}
+  Draft { from: next.from, to: next.to }
+}
+
+pub fn Draft.span(self, length: Size) -> Span fails Problem {
+  claim succeeds == (@from is some(from) and @to is some(to) and 0 <= from < to <= length)
+  claim if succeeds { @from == result.from and @to == result.to }
+
+  (some(from), some(to)) = (@from, @to) else fail Problem.no_span
+  if from >= to { fail Problem.backward }
+  if from < 0 or to > length { fail Problem.off_road }
+  Span { from, to }
+}
+
+pub fn Draft.mark(self, length: Size) -> Mark fails Problem {
+  choice = @choice else fail Problem.no_choice
+  span = @span(length)
+  Mark { from: span.from, to: span.to, value: choice }
+}

@@ -1,0 +1,45 @@
+.strip { display: grid; grid-template-columns: 4.5rem minmax(0, 1fr); gap: 3px 0; align-items: center; }
+.strip > div { position: relative; grid-column: 2; }
+
+.ends { display: flex; justify-content: space-between; gap: 1rem; color: var(--muted-foreground); font-size: 0.8rem; overflow-wrap: anywhere; }
+.ends :last-child { text-align: end; }
+.ends b { color: var(--foreground); }
+
+.ruler { height: 1.3rem; color: var(--muted-foreground); font-size: 0.7rem; }
+.ruler span { position: absolute; translate: -50%; padding-top: 4px; background: linear-gradient(currentColor 0 0) top / 1px 4px no-repeat; }
+
+.lane-name { grid-column: 1; color: var(--muted-foreground); font-size: 0.8rem; }
+.lane-name.asked { color: var(--primary-text); font-weight: 700; }
+.lane { height: 1.6rem; border-radius: 4px; background: var(--secondary); }
+.lane.asked { background: var(--selected); box-shadow: 0 0 0 1px var(--primary); }
+
+.bar {
+  position: absolute;
+  inset-block: 0;
+  container-type: inline-size;
+  display: flex;
+  gap: 0.5rem;
+  align-items: center;
+  justify-content: center;
+  min-width: 4px;
+  min-height: 0;
+  padding: 0;
+  overflow: hidden;
+  border-radius: 4px;
+  box-shadow: inset 0 0 0 1px #0003;
+  color: #211a12;
+  font-size: 0.78rem;
+  font-weight: 600;
+  white-space: nowrap;
+}
+.bar small { color: inherit; font-size: 0.72rem; font-weight: 400; }
+
+/* A bar drops the words that it has no room for. Its tooltip still has them. */
+@container (max-width: 9rem) { .mark small { position: absolute; opacity: 0; } }
+@container (max-width: 3.5rem) { .mark span { font-size: 0; } .mark span::first-letter { font-size: 0.78rem; } }
+@container (max-width: 0.75rem) { .bar span { opacity: 0; } }
+
+@media (max-width: 40rem) {
+  .strip { grid-template-columns: 0 minmax(0, 1fr); row-gap: 1px; }
+  .lane-name { grid-column: 2; font-size: 0.7rem; }
+}

@@ -1,0 +1,76 @@
+// The strip that stands for the road: its picture, a ruler, and a lane for each question.
+import ./desk
+import ./interview
+import ./picture/picture { Picture }
+import ./rules/answers { Answer, Topic }
+import ./rules/practice
+import ./rules/road { meters, span_text }
+import ./rules/ruler
+import ./rules/survey { Mark }
+import ./wording
+
+fn percent(distance: Int) -> F64 { F64(distance) * 100.0 / F64(desk.length) }
+
+pub view Strip() {
+  <section class="strip" aria-label="The road">
+    <div class="ends">
+      <span><b>"0 m"</b>" {desk.current.start_name()}"</span>
+      <span>"{desk.current.end_name()} "<b>{meters(desk.length)}</b></span>
+    </div>
+    <div class="scene">
+      <Picture
+        survey={practice.solution()}
+        description={practice.description}
+        has_homes_at_ends={true}
+      />
+    </div>
+    <div class="ruler" aria-hidden="true">
+      for tick in ruler.ticks(desk.length) {
+        <span style.left="{percent(tick)}%">{tick.with_commas()}</span>
+      }
+    </div>
+    for topic in Topic.all { <Lane topic={topic}/> }
+  </section>
+}
+
+view Lane(topic: Topic) {
+  live is_asked = interview.step == :ask(topic)
+
+  <span class="lane-name" class.asked={@is_asked}>{wording.topic_name(topic)}</span>
+  <div class="lane lane-{topic.name}" class.asked={@is_asked}>
+    for mark in desk.current.survey.marks(topic) key mark.from { <MarkBar mark={mark}/> }
+  </div>
+}
+
+view MarkBar(mark: Mark) {
+  description = "{wording.name(mark.value)}, {span_text(mark.from, mark.to)}"
+
+  <button
+    type="button"
+    class="bar mark plain"
+    aria-label={description}
+    data-tip={description}
+    style.left="{percent(mark.from)}%"
+    style.width="{percent(mark.to - mark.from)}%"
+    style.background-color={color(mark.value)}
+  >
+    <span>{wording.name(mark.value)}</span>
+    <small>{span_text(mark.from, mark.to)}</small>
+  </button>
+}
+
+table color(answer: Answer) -> Literal {
+  :way(:road)        => "#f2b95c"
+  :way(:street)      => "#f0a391"
+  :way(:track)       => "#d3cc84"
+  :way(:path)        => "#dbb9e0"
+  :sight(:trees)     => "#93c693"
+  :sight(:cloud)     => "#cfdbe6"
+  :sight(:shadow)    => "#aca7c4"
+  :surface(:paved)   => "#b7bcc4"
+  :surface(:unpaved) => "#e8c59c"
+  :water(:bridge)    => "#97b8ef"
+  :water(:ford)      => "#84d2dc"
+  :water(:culvert)   => "#aed3c3"
+  else               => "#f5dc7a"
+}
