@@ -15,6 +15,7 @@ main {
   gap: 1rem;
   max-width: 78rem;
   margin-inline: auto;
+  overflow-x: clip;
   padding: 1.25rem clamp(0.6rem, 2.5vw, 2rem) 3rem;
 }
 

@@ -40,6 +40,8 @@ pub fn clear_draft() {
 
 pub fn choose(answer: Answer) { @entry.choice = answer }
 
+pub fn set_span(from: Int?, to: Int?) { @entry = Draft { ..@entry, from, to } }
+
 // Returns false if the answer isn't ready to be marked.
 pub fn submit() -> Bool {
   @has_tried = true

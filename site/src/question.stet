@@ -17,7 +17,11 @@ pub view Question(topic: Topic) {
     <div class="where">
       <SpanFields/>
       <button class="primary">"Mark it"</button>
-      if interview.problem is some(problem) { <p class="danger" role="alert">{problem.message}</p> }
+      if interview.problem is some(problem) {
+        <p class="danger" role="alert">{problem.message}</p>
+      } else {
+        <p class="muted">"Pick what you see, and drag along the road or type the distances."</p>
+      }
       <NextButton/>
     </div>
   </form>

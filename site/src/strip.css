@@ -5,6 +5,21 @@
 .ends :last-child { text-align: end; }
 .ends b { color: var(--foreground); }
 
+.selection {
+  position: absolute;
+  inset-block: 0;
+  display: flex;
+  align-items: start;
+  justify-content: center;
+  border-radius: 4px;
+  background: #ffffff1f;
+  box-shadow: inset 0 0 0 2px #fff, 0 0 0 2px #123e48;
+  pointer-events: none;
+}
+.selection span, .prompt { padding: 0.1rem 0.5rem; border-radius: 1rem; background: #123e48; color: #fff; font-size: 0.78rem; white-space: nowrap; }
+.selection span { margin-top: 6px; }
+.prompt { position: absolute; top: 6px; left: 50%; translate: -50%; }
+
 .ruler { height: 1.3rem; color: var(--muted-foreground); font-size: 0.7rem; }
 .ruler span { position: absolute; translate: -50%; padding-top: 4px; background: linear-gradient(currentColor 0 0) top / 1px 4px no-repeat; }
 

@@ -1,6 +1,7 @@
 // The strip that stands for the road: its picture, a ruler, and a lane for each question.
 import ./desk
 import ./interview
+import ./picking { DragArea, Handles }
 import ./picture/picture { Picture }
 import ./rules/answers { Answer, Topic }
 import ./rules/practice
@@ -12,6 +13,8 @@ import ./wording
 fn percent(distance: Int) -> F64 { F64(distance) * 100.0 / F64(desk.length) }
 
 pub view Strip() {
+  live is_asking = interview.step is :ask(_)
+
   <section class="strip" aria-label="The road">
     <div class="ends">
       <span><b>"0 m"</b>" {desk.current.start_name()}"</span>
@@ -23,7 +26,20 @@ pub view Strip() {
         description={practice.description}
         has_homes_at_ends={true}
       />
+      if interview.span is some(span) {
+        <div
+          class="selection"
+          style.left="{percent(span.from)}%"
+          style.width="{percent(span.to - span.from)}%"
+        >
+          <span>{span_text(span.from, span.to)}</span>
+        </div>
+      } else if @is_asking {
+        <p class="prompt">"Drag across the part that you mean"</p>
+      }
+      if @is_asking { <DragArea key={interview.step}/> }
     </div>
+    if @is_asking { <div><Handles/></div> }
     <div class="ruler" aria-hidden="true">
       for tick in ruler.ticks(desk.length) {
         <span style.left="{percent(tick)}%">{tick.with_commas()}</span>
@@ -38,6 +54,7 @@ view Lane(topic: Topic) {
 
   <span class="lane-name" class.asked={@is_asked}>{wording.topic_name(topic)}</span>
   <div class="lane lane-{topic.name}" class.asked={@is_asked}>
+    if @is_asked { <DragArea/> }
     for mark in desk.current.survey.marks(topic) key mark.from { <MarkBar mark={mark}/> }
   </div>
 }

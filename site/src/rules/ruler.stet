@@ -13,3 +13,18 @@ pub fn ticks(length: Size) -> List<Int> {
 expect ticks(800) == [100, 200, 300, 400, 500, 600, 700]
 expect ticks(2350) == [500, 1000, 1500, 2000]
 expect ticks(1).is_empty()
+
+// The distance at a fraction of the strip's width. It's rounded, since a hand isn't exact, but the
+// far end can be reached even if it isn't a round number.
+pub fn distance_at(fraction: F64, length: Size) -> Int {
+  claim 0 <= result <= length
+
+  grain = max(spacing(length) / 20, 1)
+  exact = (fraction * F64(length)).round().to_int_clamped(0, length)
+  if length - exact <= grain / 2 { return length }
+  (exact + grain / 2) / grain * grain
+}
+
+expect distance_at(0.452, 800) == 360
+expect distance_at(-0.2, 800) == 0
+expect distance_at(0.999, 2351) == 2351
