@@ -4,6 +4,8 @@
 
 :root {
   --radius: 8px;
+  --sure: #17687a;
+  --guessed: #f5dc7a;
   --font-heading: "Iowan Old Style", Charter, "Bitstream Charter", Georgia, serif;
 }
 

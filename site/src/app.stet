@@ -2,6 +2,7 @@ import widgets/tabs
 import widgets/tooltips
 import ./interview { Step }
 import ./question { Question }
+import ./results { Results }
 import ./start { Start }
 import ./strip { Strip }
 import ./wording
@@ -26,6 +27,7 @@ fn step_name(step: Step) -> Text {
   match step {
     :start => "The road"
     :ask(topic) => "{Int(topic) + 1}. {wording.topic_name(topic)}"
+    :labels => "Your labels"
   }
 }
 
@@ -43,6 +45,7 @@ view Steps() {
     match interview.step {
       :start => <Start/>
       :ask(topic) => <Question key={topic} topic={topic}/>
+      :labels => <Results/>
     }
   </tabs.Panel>
 }

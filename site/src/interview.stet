@@ -3,9 +3,11 @@ import ./desk
 import ./rules/answers { Answer, Topic }
 import ./rules/draft { Draft, Problem, Span }
 
-pub type Step = start | ask(Topic)
+pub type Step = start | ask(Topic) | labels
 
-pub const steps: List<Step> = [:start, :ask(:way), :ask(:sight), :ask(:surface), :ask(:water)]
+pub const steps: List<Step> = [
+  :start, :ask(:way), :ask(:sight), :ask(:surface), :ask(:water), :labels,
+]
 
 pub var step = Step.start
 pub var entry = Draft {}

@@ -21,3 +21,26 @@ pub fn mark(tab: BrowserTab, choice: Str, from: Int, to: Int) {
 pub fn lane(tab: BrowserTab, topic: Str) -> List<Text> { tab.texts(css(".lane-{topic} .mark")) }
 
 pub fn span(tab: BrowserTab) -> Text { "{tab.value("Starts at")} to {tab.value("Stops at")}" }
+
+// Each stretch in the last step, as its extent and then its labels.
+pub fn stretches(tab: BrowserTab) -> List<Text> {
+  List.filled_by(tab.count(css(".stretch")), i => {
+    tab.texts(css("#stretch-{i + 1} h3, #stretch-{i + 1} code")).join(" ")
+  })
+}
+
+// The road in the brief, which turns into a track, crosses a stream and vanishes.
+pub fn open_answered() -> BrowserTab {
+  tab = open_at("Start labeling")
+  mark(tab, "Road", 0, 300)
+  mark(tab, "Track", 300, 800)
+  tab.click("Go on")
+  mark(tab, "Trees", 600, 700)
+  mark(tab, "Cloud", 700, 800)
+  tab.click("Go on")
+  mark(tab, "Unpaved", 0, 800)
+  tab.click("Go on")
+  mark(tab, "Ford", 460, 480)
+  tab.click("Go on")
+  tab
+}

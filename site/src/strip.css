@@ -49,8 +49,16 @@
 }
 .bar small { color: inherit; font-size: 0.72rem; font-weight: 400; }
 
+.unseen { background: repeating-linear-gradient(135deg, #e4e1d8 0 5px, #d3cfc4 5px 10px); pointer-events: none; }
+
+.outcome { margin-top: 0.35rem; }
+.lane-name.outcome { color: var(--foreground); font-weight: 700; }
+.piece { background: var(--sure); box-shadow: inset 0 0 0 1px var(--card); color: #fff; }
+.piece.guessed { background: var(--guessed); color: #211a12; }
+.cut { position: absolute; inset-block: 0; border-left: 1px dashed #fffd; }
+
 /* A bar drops the words that it has no room for. Its tooltip still has them. */
-@container (max-width: 9rem) { .mark small { position: absolute; opacity: 0; } }
+@container (max-width: 9rem) { .bar small { position: absolute; opacity: 0; } }
 @container (max-width: 3.5rem) { .mark span { font-size: 0; } .mark span::first-letter { font-size: 0.78rem; } }
 @container (max-width: 0.75rem) { .bar span { opacity: 0; } }
 

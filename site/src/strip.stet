@@ -4,6 +4,7 @@ import ./interview
 import ./picking { DragArea, Handles }
 import ./picture/picture { Picture }
 import ./rules/answers { Answer, Topic }
+import ./rules/guide { Stretch }
 import ./rules/practice
 import ./rules/road { meters, span_text }
 import ./rules/ruler
@@ -20,25 +21,7 @@ pub view Strip() {
       <span><b>"0 m"</b>" {desk.current.start_name()}"</span>
       <span>"{desk.current.end_name()} "<b>{meters(desk.length)}</b></span>
     </div>
-    <div class="scene">
-      <Picture
-        survey={practice.solution()}
-        description={practice.description}
-        has_homes_at_ends={true}
-      />
-      if interview.span is some(span) {
-        <div
-          class="selection"
-          style.left="{percent(span.from)}%"
-          style.width="{percent(span.to - span.from)}%"
-        >
-          <span>{span_text(span.from, span.to)}</span>
-        </div>
-      } else if @is_asking {
-        <p class="prompt">"Drag across the part that you mean"</p>
-      }
-      if @is_asking { <DragArea key={interview.step}/> }
-    </div>
+    <Scene is_asking={@is_asking}/>
     if @is_asking { <div><Handles/></div> }
     <div class="ruler" aria-hidden="true">
       for tick in ruler.ticks(desk.length) {
@@ -46,7 +29,38 @@ pub view Strip() {
       }
     </div>
     for topic in Topic.all { <Lane topic={topic}/> }
+    <span class="lane-name outcome">"Stretches"</span>
+    <div class="lane outcome">
+      for i, stretch in desk.stretches key stretch.from {
+        <StretchBar number={i + 1} stretch={stretch}/>
+      }
+    </div>
   </section>
+}
+
+view Scene(is_asking: Bool) {
+  <div class="scene">
+    <Picture
+      survey={practice.solution()}
+      description={practice.description}
+      has_homes_at_ends={true}
+    />
+    for stretch in desk.stretches[1..] key stretch.from {
+      <div class="cut" style.left="{percent(stretch.from)}%"></div>
+    }
+    if interview.span is some(span) {
+      <div
+        class="selection"
+        style.left="{percent(span.from)}%"
+        style.width="{percent(span.to - span.from)}%"
+      >
+        <span>{span_text(span.from, span.to)}</span>
+      </div>
+    } else if is_asking {
+      <p class="prompt">"Drag across the part that you mean"</p>
+    }
+    if is_asking { <DragArea key={interview.step}/> }
+  </div>
 }
 
 view Lane(topic: Topic) {
@@ -56,6 +70,7 @@ view Lane(topic: Topic) {
   <div class="lane lane-{topic.name}" class.asked={@is_asked}>
     if @is_asked { <DragArea/> }
     for mark in desk.current.survey.marks(topic) key mark.from { <MarkBar mark={mark}/> }
+    if topic == :surface { <UnseenParts/> }
   </div>
 }
 
@@ -73,6 +88,44 @@ view MarkBar(mark: Mark) {
   >
     <span>{wording.name(mark.value)}</span>
     <small>{span_text(mark.from, mark.to)}</small>
+  </button>
+}
+
+// A surface that she gave for a hidden part is kept, but this shows that it doesn't count.
+view UnseenParts() {
+  live parts =
+    desk.current.survey.seen.map(seen => seen.sight != :clear).all.filter(run => run.value)
+
+  for part in @parts key part.from {
+    <div
+      class="bar unseen"
+      style.left="{percent(part.from)}%"
+      style.width="{percent(part.to - part.from)}%"
+    >
+      <small>"Hidden, so no surface"</small>
+    </div>
+  }
+}
+
+view StretchBar(number: Int, stretch: Stretch) {
+  fn show_labels() {
+    interview.go_to(:labels)
+    Window.focus("stretch-{number}")
+  }
+
+  description = "Stretch {number}, {span_text(stretch.from, stretch.to)}"
+
+  <button
+    type="button"
+    class="bar piece plain"
+    class.guessed={guide.is_guess(stretch)}
+    aria-label={description}
+    data-tip={description}
+    style.left="{percent(stretch.from)}%"
+    style.width="{percent(stretch.to - stretch.from)}%"
+    on.click={show_labels()}
+  >
+    <span>"{number}"</span>
   </button>
 }
 

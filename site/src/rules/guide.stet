@@ -28,6 +28,10 @@ claim every a: Label {
 
 pub type Stretch = Run<List<Label>>
 
+pub fn is_guess(stretch: Stretch) -> Bool {
+  stretch.value.any(label => label.key == "fixme" or label == :unknown_way)
+}
+
 table highway_label(way: Way) -> Label {
   :road   => :minor_road
   :street => :street

@@ -1,0 +1,75 @@
+// The last step: the stretches with their labels, and the questions to pass on.
+import extra/viewer_parts { CopyButton, Themed }
+import ./desk
+import ./rules/doubts
+import ./rules/guide { Stretch }
+import ./rules/road { labels_text, meters, span_text }
+
+pub view Results() {
+  <Themed>
+    <div class="results">
+      <Stretches/>
+      <Questions/>
+    </div>
+  </Themed>
+}
+
+view Stretches() {
+  <section>
+    <header>
+      <h2 id="step-heading" tabindex="-1">
+        "{desk.stretches.size.with_noun("stretch", "stretches")} to label"
+      </h2>
+      <CopyButton label="Copy all stretches" text={() => desk.current.stretches_text()}/>
+    </header>
+    <p class="muted">
+      <span class="splits">{desk.current.splitting_advice()}</span>
+      " Paste the labels into your map editor’s tag box."
+    </p>
+    <ol>
+      for i, stretch in desk.stretches key stretch.from {
+        <StretchRow number={i + 1} stretch={stretch}/>
+      }
+    </ol>
+  </section>
+}
+
+view StretchRow(number: Int, stretch: Stretch) {
+  <li class="stretch" id="stretch-{number}" tabindex="-1" class.guessed={guide.is_guess(stretch)}>
+    <span class="numeral">"{number}"</span>
+    <div class="extent">
+      <h3>{span_text(stretch.from, stretch.to)}</h3>
+      <small class="muted">"{meters(stretch.to - stretch.from)} long"</small>
+    </div>
+    <dl>
+      for label in stretch.value {
+        <dt><code>{label.text()}</code></dt>
+        <dd>{label.reason}</dd>
+      }
+    </dl>
+    <div class="actions">
+      <CopyButton label="Copy stretch {number}" is_short={true} text={() => labels_text(stretch)}/>
+    </div>
+  </li>
+}
+
+view Questions() {
+  live questions = doubts.questions(desk.current.survey)
+
+  <section class="local">
+    <header><h2>"Ask someone local"</h2></header>
+    if @questions.is_empty() {
+      <p class="muted">"You could see everything, so there’s nothing to ask."</p>
+    } else {
+      <p class="muted">
+        "A picture can’t settle these. Send them to someone who knows the ground."
+      </p>
+      <ol>
+        for i, asked in @questions key i {
+          <li><h3>{span_text(asked.from, asked.to)}</h3><p>{asked.value.question}</p></li>
+        }
+      </ol>
+      <CopyButton label="Copy the questions" text={() => desk.current.questions_text()}/>
+    }
+  </section>
+}

@@ -1,0 +1,57 @@
+import test_tabs { css }
+import ./steps { mark, open_answered, open_at, stretches }
+
+with test_tabs
+
+test "the road is split where its labels change, and the hidden part has no surface" {
+  tab = open_answered()
+  expect stretches(tab) == [
+    "0–300 m highway=unclassified surface=unpaved",
+    "300–460 m highway=track surface=unpaved",
+    "460–480 m highway=track surface=unpaved ford=yes",
+    "480–600 m highway=track surface=unpaved",
+    "600–800 m highway=track fixme=not visible, line is a guess",
+  ]
+  expect tab.is_focused(css("h2", text: "5 stretches to label"))
+  expect tab.is_visible("Split your line at 300 m, 460 m, 480 m and 600 m.")
+  expect tab.texts(css(".extent small"))
+    == ["300 m long", "160 m long", "20 m long", "120 m long", "200 m long"]
+  expect tab.texts(css(".piece")) == ["1", "2", "3", "4", "5"]
+  expect tab.texts(css(".piece.guessed")) == ["5"]
+  expect tab.count(css(".cut")) == 4 and tab.count(css(".lane-surface .unseen")) == 1
+}
+
+test "the ford and the hidden part are asked about" {
+  tab = open_answered()
+  expect tab.texts(css(".local li")) == [
+    "460–480 m Can vehicles use the ford after rain? In which months is it too deep?",
+    "600–800 m I couldn’t see this part. Does the way go through, and what is its surface?",
+  ]
+}
+
+test "each button copies what it says" {
+  tab = open_answered()
+  tab.click("Copy stretch 3")
+  expect tab.copied() == "highway=track\nsurface=unpaved\nford=yes"
+  tab.click("Copy all stretches")
+  expect (tab.copied() else "").contains("Stretch 4: 480–600 m\nhighway=track\nsurface=unpaved\n\n")
+  tab.click("Copy the questions")
+  expect (tab.copied() else "").contains("toward the farm.\n\n1. At 460–480 m: Can vehicles")
+}
+
+test "a plain road is one stretch, with nothing to ask" {
+  tab = open_at("1. Kind")
+  mark(tab, "Street", 0, 800)
+  tab.click("3. Surface")
+  mark(tab, "Paved", 0, 800)
+  tab.click("Your labels")
+  expect stretches(tab) == ["0–800 m highway=residential surface=paved"]
+  expect tab.is_visible("You could see everything, so there’s nothing to ask.")
+}
+
+test "a stretch on the strip leads to its labels" {
+  tab = open_answered()
+  tab.click("1. Kind")
+  tab.click("Stretch 4, 480–600 m")
+  expect tab.is_focused(css("#stretch-4"))
+}
