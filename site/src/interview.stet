@@ -2,6 +2,7 @@
 import ./desk
 import ./rules/answers { Answer, Topic }
 import ./rules/draft { Draft, Problem, Span }
+import ./rules/survey { Mark }
 
 pub type Step = start | ask(Topic) | labels
 
@@ -40,6 +41,12 @@ pub fn clear_draft() {
   @has_tried = false
 }
 
+pub fn reopen(mark: Mark) {
+  @step = :ask(mark.value.topic())
+  @entry = Draft { choice: mark.value, from: mark.from, to: mark.to, replaces: mark }
+  Window.focus("step-heading")
+}
+
 pub fn choose(answer: Answer) { @entry.choice = answer }
 
 pub fn set_span(from: Int?, to: Int?) { @entry = Draft { ..@entry, from, to } }
@@ -48,7 +55,11 @@ pub fn set_span(from: Int?, to: Int?) { @entry = Draft { ..@entry, from, to } }
 pub fn submit() -> Bool {
   @has_tried = true
   mark = @entry.mark(desk.length) catch _ { return false }
-  desk.change(road => road.survey.add(mark))
+  match @entry.replaces {
+    some(before) => desk.change(road => road.survey.revise(before, mark))
+    none => desk.change(road => road.survey.add(mark))
+  }
+
   true
 }
 

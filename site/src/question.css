@@ -1,4 +1,4 @@
-.question { display: grid; gap: 0.85rem; max-width: none; }
+.question { display: grid; gap: 0.85rem; max-width: none; outline: none; }
 hgroup { display: flex; flex-wrap: wrap; gap: 0.1rem 0.9rem; align-items: baseline; }
 
 .choices { display: grid; grid-template-columns: repeat(auto-fit, minmax(13rem, 1fr)); gap: 0.5rem; }

@@ -1,12 +1,13 @@
 // The form that asks one question.
 import icons { Icon }
+import ./desk
 import ./interview { SpanFields }
 import ./picture/picture { Sample }
 import ./rules/answers { Answer, Topic }
 import ./wording
 
 pub view Question(topic: Topic) {
-  <form class="question" on.submit={_ = interview.submit()}>
+  <form class="question" tabindex="-1" on.submit={_ = interview.submit()}>
     <hgroup>
       <h2 id="step-heading" tabindex="-1">{wording.question(topic)}</h2>
       <p>{wording.advice(topic)}</p>
@@ -16,10 +17,10 @@ pub view Question(topic: Topic) {
     </div>
     <div class="where">
       <SpanFields/>
-      <button class="primary">"Mark it"</button>
+      <MarkButtons/>
       if interview.problem is some(problem) {
         <p class="danger" role="alert">{problem.message}</p>
-      } else {
+      } else if interview.entry.replaces is none {
         <p class="muted">"Pick what you see, and drag along the road or type the distances."</p>
       }
       <NextButton/>
@@ -39,6 +40,16 @@ view Choice(answer: Answer) {
     <Sample answer={answer}/>
     <span><strong>{wording.name(answer)}</strong><small>{wording.clue(answer)}</small></span>
   </label>
+}
+
+view MarkButtons() {
+  if interview.entry.replaces is some(mark) {
+    <button class="primary">"Save change"</button>
+    <button type="button" on.click={desk.change(road => road.survey.remove(mark))}>"Remove"</button>
+    <button type="button" class="ghost" on.click={interview.clear_draft()}>"Cancel"</button>
+  } else {
+    <button class="primary">"Mark it"</button>
+  }
 }
 
 // Going on mustn't quietly drop an answer that she has picked.

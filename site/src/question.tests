@@ -1,5 +1,5 @@
 import test_tabs { css, open_tab }
-import ./steps { fill_in, lane, mark, open_at, span }
+import ./steps { fill_in, lane, mark, open_answered, open_at, span }
 
 with test_tabs
 
@@ -47,4 +47,32 @@ test "going on marks an answer that was picked, or stays if it can't" {
   tab.click("Mark it and go on")
   expect tab.is_visible("Does it vanish anywhere?") and span(tab) == " to "
   expect lane(tab, "way") == ["Path 500–600 m"]
+}
+
+test "a mark can be opened from any step, and moved without touching the others" {
+  tab = open_answered()
+  tab.click("Trees, 600–700 m")
+  expect tab.is_checked(css("input[aria-label=Trees]")) and span(tab) == "600 to 700"
+  fill_in(tab, "Shadow", 550, 650)
+  tab.click("Save change")
+  expect lane(tab, "sight") == ["Shadow 550–650 m", "Cloud 700–800 m"]
+  expect lane(tab, "surface") == ["Unpaved 0–800 m"]
+}
+
+test "a mark that's opened and then left is kept" {
+  tab = open_answered()
+  tab.click("Ford, 460–480 m")
+  tab.click("Cancel")
+  mark(tab, "Bridge", 140, 170)
+  tab.click("Ford, 460–480 m")
+  tab.click("1. Kind")
+  mark(tab, "Path", 700, 800)
+  expect lane(tab, "water") == ["Bridge 140–170 m", "Ford 460–480 m"]
+}
+
+test "removing the ford joins the stretches on either side of it" {
+  tab = open_answered()
+  tab.click("Ford, 460–480 m")
+  tab.click("Remove")
+  expect lane(tab, "water").is_empty() and tab.is_visible("Stretch 2, 300–600 m")
 }

@@ -49,6 +49,8 @@
 }
 .bar small { color: inherit; font-size: 0.72rem; font-weight: 400; }
 
+.mark.open { box-shadow: inset 0 0 0 2px #123e48; }
+button.bar:hover { filter: brightness(1.08); }
 .unseen { background: repeating-linear-gradient(135deg, #e4e1d8 0 5px, #d3cfc4 5px 10px); pointer-events: none; }
 
 .outcome { margin-top: 0.35rem; }

@@ -85,6 +85,8 @@ view MarkBar(mark: Mark) {
     style.left="{percent(mark.from)}%"
     style.width="{percent(mark.to - mark.from)}%"
     style.background-color={color(mark.value)}
+    class.open={interview.entry.replaces == mark}
+    on.click={interview.reopen(mark)}
   >
     <span>{wording.name(mark.value)}</span>
     <small>{span_text(mark.from, mark.to)}</small>

@@ -3,7 +3,14 @@ import ./answers { Answer, Topic }
 import ./survey { Mark, Survey }
 
 pub data Span { from: Size, to: Size }
-pub data Draft { choice: Answer? = none, from: Int? = none, to: Int? = none }
+
+// `replaces` is the mark that she has opened in order to change it.
+pub data Draft {
+  choice: Answer? = none,
+  from: Int? = none,
+  to: Int? = none,
+  replaces: Mark? = none,
+}
 
 pub table Problem | message: Str {
   no_choice       | "First pick what you see."
