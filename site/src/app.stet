@@ -1,4 +1,5 @@
 import widgets/tabs
+import widgets/toasts
 import widgets/tooltips
 import ./interview { Step }
 import ./question { Question }
@@ -19,6 +20,7 @@ view Page() {
     </header>
     <div class="paper"><Strip/></div>
     <div class="paper steps"><Steps/></div>
+    <toasts.ToastList/>
     <tooltips.Tooltips/>
   </main>
 }

@@ -1,6 +1,6 @@
 .results { display: grid; grid-template-columns: minmax(0, 1fr) 17rem; gap: 1.75rem; align-items: start; font: var(--font-size) / 1.45 var(--font-sans); }
-.results :global(button) { min-height: 1.9rem; padding-inline: 0.6rem; border: 1px solid var(--border); background: var(--card); color: var(--foreground); font-size: 0.82rem; }
-.results :global(button:hover) { background: var(--selected); }
+:is(header, .actions, .local) :global(button) { min-height: 1.9rem; padding-inline: 0.6rem; border: 1px solid var(--border); background: var(--card); color: var(--foreground); font-size: 0.82rem; }
+:is(header, .actions, .local) :global(button:hover) { background: var(--selected); }
 
 header { display: flex; flex-wrap: wrap; gap: 0.5rem; align-items: center; justify-content: space-between; margin-bottom: 0.4rem; }
 ol { margin: 0.75rem 0 0; padding: 0; list-style: none; }

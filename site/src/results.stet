@@ -1,5 +1,7 @@
 // The last step: the stretches with their labels, and the questions to pass on.
+import icons { Icon }
 import extra/viewer_parts { CopyButton, Themed }
+import ./correction { Correction }
 import ./desk
 import ./rules/doubts
 import ./rules/guide { Stretch }
@@ -15,6 +17,15 @@ pub view Results() {
 }
 
 view Stretches() {
+  var correcting: Stretch? = none
+
+  // Once the road has changed, the stretch that was being corrected may no longer be there.
+  task close_correction {
+    restart on desk.current
+
+    @correcting = none
+  }
+
   <section>
     <header>
       <h2 id="step-heading" tabindex="-1">
@@ -26,15 +37,18 @@ view Stretches() {
       <span class="splits">{desk.current.splitting_advice()}</span>
       " Paste the labels into your map editor’s tag box."
     </p>
-    <ol>
+    <ol tabindex="-1">
       for i, stretch in desk.stretches key stretch.from {
-        <StretchRow number={i + 1} stretch={stretch}/>
+        <StretchRow number={i + 1} stretch={stretch} on.correct={@correcting = stretch}/>
       }
     </ol>
+    if @correcting is some(stretch) {
+      <Correction stretch={stretch} on.close={@correcting = none}/>
+    }
   </section>
 }
 
-view StretchRow(number: Int, stretch: Stretch) {
+view StretchRow(number: Int, stretch: Stretch, on.correct) {
   <li class="stretch" id="stretch-{number}" tabindex="-1" class.guessed={guide.is_guess(stretch)}>
     <span class="numeral">"{number}"</span>
     <div class="extent">
@@ -48,6 +62,9 @@ view StretchRow(number: Int, stretch: Stretch) {
       }
     </dl>
     <div class="actions">
+      <button aria-label="Correct stretch {number}" on.click={on.correct()}>
+        <Icon name={icons.pencil}/>"Correct"
+      </button>
       <CopyButton label="Copy stretch {number}" is_short={true} text={() => labels_text(stretch)}/>
     </div>
   </li>

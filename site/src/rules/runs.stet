@@ -39,6 +39,10 @@ pub fn Runs.at(self, meter: Int) -> T? {
   none
 }
 
+pub fn Runs.touching(self, from: Size, to: Size) -> List<Run<T>> {
+  @all.filter(run => run.from < to and from < run.to)
+}
+
 // Carries the road on as far as `to`. It does nothing if the road is already that long.
 pub fn Runs.extend(edit self, to: Size, value: T) {
   claim @length == max(old @length, to)

@@ -24,6 +24,12 @@ pub fn Survey.marks(self, topic: Topic) -> List<Mark> {
   @lane(topic).all.filter(mark => not mark.value.is_blank())
 }
 
+// This is none if the answer changes between the two points.
+pub fn Survey.shared_answer(self, topic: Topic, from: Size, to: Size) -> Answer? {
+  [only] = @lane(topic).touching(from, to) else return none
+  only.value
+}
+
 // Any part of the mark that's past the end of the road is left out.
 pub fn Survey.add(edit self, mark: Mark) {
   claim @length() == old @length()
