@@ -1,6 +1,9 @@
+import icons { Icon }
+import widgets/shortcuts { Command }
 import widgets/tabs
 import widgets/toasts
 import widgets/tooltips
+import ./desk
 import ./interview { Step }
 import ./question { Question }
 import ./results { Results }
@@ -8,8 +11,24 @@ import ./start { Start }
 import ./strip { Strip }
 import ./wording
 
+type Shortcut = undo | redo
+
+const commands = [
+  Command { id: Shortcut.undo, label: "Undo", keys: "mod+z" },
+  Command { id: Shortcut.redo, label: "Redo", keys: "mod+shift+z" },
+]
+
 view Page() {
-  <main>
+  var listener = shortcuts.Listener()
+
+  fn press(key: KeyEvent) {
+    match @listener.press(key, commands) else return {
+      :undo => desk.step_back()
+      :redo => desk.step_forward()
+    }
+  }
+
+  <main on.keydown={press(event)}>
     <header class="masthead">
       <hgroup>
         <h1>"How to Label This Road"</h1>
@@ -17,12 +36,41 @@ view Page() {
           "Say what you see along a road you’ve traced. Get each stretch’s labels, ready to copy."
         </p>
       </hgroup>
+      <Tools/>
     </header>
+    if desk.was_unreadable {
+      <p class="alert warning">
+        "What was saved for this road couldn’t be read, so it isn’t being used."
+      </p>
+    }
     <div class="paper"><Strip/></div>
     <div class="paper steps"><Steps/></div>
     <toasts.ToastList/>
     <tooltips.Tooltips/>
   </main>
+}
+
+view Tools() {
+  <div class="row">
+    <button
+      class="ghost icon"
+      aria-label="Undo"
+      data-tip="Undo"
+      disabled={not desk.can_undo}
+      on.click={desk.step_back()}
+    >
+      <Icon name={icons.undo_2}/>
+    </button>
+    <button
+      class="ghost icon"
+      aria-label="Redo"
+      data-tip="Redo"
+      disabled={not desk.can_redo}
+      on.click={desk.step_forward()}
+    >
+      <Icon name={icons.redo_2}/>
+    </button>
+  </div>
 }
 
 fn step_name(step: Step) -> Text {

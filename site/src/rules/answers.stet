@@ -1,4 +1,5 @@
 // The four questions that are asked about a road, and what a volunteer can answer.
+import json { Json }
 
 pub type Topic = way | sight | surface | water
 
@@ -6,6 +7,11 @@ pub type Way = road | street | track | path | unsure
 pub type Sight = trees | cloud | shadow | clear
 pub type Surface = paved | unpaved | unsure
 pub type Water = bridge | ford | culvert | unsure | dry
+
+pub Way is Json
+pub Sight is Json
+pub Surface is Json
+pub Water is Json
 
 pub type Answer = way(Way) | sight(Sight) | surface(Surface) | water(Water)
 
@@ -24,7 +30,7 @@ pub fn Topic.blank(self) -> Answer { Seen {}.answer_to(self) }
 pub fn Answer.is_blank(self) -> Bool { self == @topic().blank() }
 
 // All that she has said about one spot on the road.
-pub data Seen {
+pub data Seen is Json {
   way: Way = :unsure,
   sight: Sight = :clear,
   surface: Surface = :unsure,

@@ -1,4 +1,5 @@
 // A road with its names, and the texts about it that a volunteer passes on.
+import json { Json }
 import unicode
 import ./doubts
 import ./guide { Stretch }
@@ -9,7 +10,7 @@ pub const longest = 100_000
 pub type Length = Int where 1 <= it <= longest, "Give a whole number of meters, from 1 to 100,000."
 
 // `start` and `end` are landmarks. Any of the three names may be left blank.
-pub data Road { name: Text = "", start: Text = "", end: Text = "", survey: Survey }
+pub data Road is Json { name: Text = "", start: Text = "", end: Text = "", survey: Survey }
   where 1 <= survey.seen.length <= longest
 
 fn or_else(name: Str, fallback: Str) -> Text {

@@ -1,4 +1,5 @@
 // A value for every meter of a road, kept as the runs over which it doesn't change.
+import json { Json }
 
 // A run has the meters from `from` up to, but not including, `to`.
 pub data Run<T> { from: Size, to: Size, value: T }
@@ -23,6 +24,9 @@ pub type Runs<T: Equal + Copy + Owned> { pub readonly all: List<Run<T>>, pub rea
   }
   // Neighbors with the same value are one run.
   claim every i in 1..@all.size { @all[i - 1].value != @all[i].value }
+
+pub Run<T: Json> is Json
+pub Runs<T: Json + Equal + Copy + Owned> is Json
 
 pub fn Runs.new<T: Equal + Copy + Owned>() -> Runs<T> { Runs { all: [], length: 0 } }
 

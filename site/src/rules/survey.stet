@@ -1,11 +1,12 @@
 // A volunteer's answers along one road, and the ways in which she can change them.
+import json { Json }
 import ./answers { Answer, Seen, Topic }
 import ./runs { Run, Runs }
 
 // One answer, with where it starts and stops.
 pub type Mark = Run<Answer>
 
-pub data Survey { seen: Runs<Seen> }
+pub data Survey is Json { seen: Runs<Seen> }
 
 pub fn Survey.new(length: Size) -> Survey {
   claim result.length() == length
