@@ -1,4 +1,4 @@
-import icons { Icon }
+import widgets/dialog
 import widgets/shortcuts { Command }
 import widgets/tabs
 import widgets/toasts
@@ -9,6 +9,7 @@ import ./question { Question }
 import ./results { Results }
 import ./start { Start }
 import ./strip { Strip }
+import ./toolbar { Toolbar }
 import ./wording
 
 type Shortcut = undo | redo
@@ -36,7 +37,7 @@ view Page() {
           "Say what you see along a road you’ve traced. Get each stretch’s labels, ready to copy."
         </p>
       </hgroup>
-      <Tools/>
+      <Toolbar/>
     </header>
     if desk.was_unreadable {
       <p class="alert warning">
@@ -45,32 +46,10 @@ view Page() {
     }
     <div class="paper"><Strip/></div>
     <div class="paper steps"><Steps/></div>
+    <dialog.ConfirmDialog/>
     <toasts.ToastList/>
     <tooltips.Tooltips/>
   </main>
-}
-
-view Tools() {
-  <div class="row">
-    <button
-      class="ghost icon"
-      aria-label="Undo"
-      data-tip="Undo"
-      disabled={not desk.can_undo}
-      on.click={desk.step_back()}
-    >
-      <Icon name={icons.undo_2}/>
-    </button>
-    <button
-      class="ghost icon"
-      aria-label="Redo"
-      data-tip="Redo"
-      disabled={not desk.can_redo}
-      on.click={desk.step_forward()}
-    >
-      <Icon name={icons.redo_2}/>
-    </button>
-  </div>
 }
 
 fn step_name(step: Step) -> Text {

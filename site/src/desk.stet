@@ -1,46 +1,93 @@
 // The road that's being worked on. Every change to it goes through this file, which saves it and
 // lets it be undone.
+import json { Json }
 import storage
 import extra/undo { History }
 import ./interview
 import ./rules/guide
 import ./rules/practice
 import ./rules/road { Road }
+import ./rules/survey { Survey }
 
-live saved = storage.slot("practice-road", practice.blank_road(), on.outside_change: forget_past())
-var history = History<Road>.new()
+pub table Sheet | title: Str {
+  practice      | "Practice road"
+  own           | "My road"
+}
 
-pub live current = @saved.value
-pub live was_unreadable = @saved.is_unreadable
+Sheet is Json
+
+fn Sheet.blank_road(self) -> Road {
+  match self {
+    :practice => practice.blank_road()
+    :own => Road { survey: Survey(1000) }
+  }
+}
+
+// Each tab has its own choice, so that the practice road can stay open beside her own.
+live chosen = storage.slot("sheet", Sheet.practice, area: :tab)
+
+live practice_slot = storage.slot(
+  "practice-road",
+  Sheet.practice.blank_road(),
+  on.outside_change: forget_past(:practice),
+)
+
+live own_slot =
+  storage.slot("own-road", Sheet.own.blank_road(), on.outside_change: forget_past(:own))
+
+var histories = Sheet.all.map(_ => History<Road>.new())
+
+pub live sheet = @chosen.value
+pub live current = if @sheet == :own { @own_slot.value } else { @practice_slot.value }
+
+pub live was_unreadable = if @sheet == :own {
+  @own_slot.is_unreadable
+} else {
+  @practice_slot.is_unreadable
+}
+
+pub live is_blank = @current == @sheet.blank_road()
 pub live length = @current.survey.length()
 pub live stretches = guide.stretches(@current.survey).all
-pub live can_undo = @history.can_undo()
-pub live can_redo = @history.can_redo()
+pub live can_undo = @histories[Int(@sheet)].can_undo()
+pub live can_redo = @histories[Int(@sheet)].can_redo()
 
 pub fn change(make_change: fn(edit Road)) {
   var changed = copy @current
   make_change(edit changed)
-  if changed != @current { @history.record(@current) }
+  if changed != @current { @histories[Int(@sheet)].record(@current) }
   save(changed)
+}
+
+pub fn turn_to(next: Sheet) {
+  if next == @sheet { return }
+  @chosen.set(next)
+  interview.go_to(:start)
+}
+
+pub fn start_over() {
+  blank = @sheet.blank_road()
+  change(it => it = blank)
+  interview.go_to(:start)
 }
 
 pub fn step_back() {
   var changed = copy @current
-  if @history.undo(edit changed) { save(changed) }
+  if @histories[Int(@sheet)].undo(edit changed) { save(changed) }
 }
 
 pub fn step_forward() {
   var changed = copy @current
-  if @history.redo(edit changed) { save(changed) }
+  if @histories[Int(@sheet)].redo(edit changed) { save(changed) }
 }
 
 fn save(changed: Road) {
-  @saved.set(changed)
+  if @sheet == :own { @own_slot.set(changed) } else { @practice_slot.set(changed) }
   interview.clear_draft()
 }
 
 // After another tab has saved, an undo or an opened mark could erase its work.
-fn forget_past() {
-  @history.clear()
-  interview.clear_draft()
+fn forget_past(changed: Sheet) {
+  @histories[Int(changed)].clear()
+  if changed == @sheet { interview.clear_draft() }
 }

@@ -1,8 +1,18 @@
-// The first step, which introduces the road.
+// The first step, which introduces the practice road or asks about her own.
 import icons { Icon }
+import widgets/toasts
+import ./desk
 import ./interview
+import ./rules/road { Length, meters }
 
 pub view Start() {
+  match desk.sheet {
+    :practice => <Introduction/>
+    :own => <OwnRoad/>
+  }
+}
+
+view Introduction() {
   <div class="stack prose">
     <h2 id="step-heading" tabindex="-1">"One line, but not one set of labels"</h2>
     <p>
@@ -17,4 +27,65 @@ pub view Start() {
       </button>
     </div>
   </div>
+}
+
+fn set_length(length: Length) {
+  loses_answers = desk.current.survey.has_answers_past(length)
+  desk.change(it => it.survey.resize(length))
+  if loses_answers {
+    toasts.show(
+      "Your answers past {meters(length)} were dropped. Undo brings them back.",
+      kind: :warning,
+      duration: 10s,
+    )
+  }
+}
+
+// Each field is saved as she leaves it, so she can go on by any of the tabs.
+view OwnRoad() {
+  <form class="stack prose" on.submit={interview.go_on()}>
+    <h2 id="step-heading" tabindex="-1">"Which road did you trace?"</h2>
+    <p>
+      "Keep your imagery open beside this page. The strip above is a sketch, and fills in as you "
+      "answer. Name landmarks that someone local would know."
+    </p>
+    <div class="fields">
+      <label>
+        "Name"
+        <input
+          placeholder="Mill Lane"
+          value={desk.current.name}
+          on.change={desk.change(it => it.name = value)}
+        />
+      </label>
+      <label>
+        "Length in meters"
+        <input
+          inputmode="numeric"
+          required
+          value={Length(desk.length)}
+          on.change={set_length(value)}
+        />
+      </label>
+      <label>
+        "Landmark at the start"
+        <input
+          placeholder="the school"
+          value={desk.current.start}
+          on.change={desk.change(it => it.start = value)}
+        />
+      </label>
+      <label>
+        "Landmark at the end"
+        <input
+          placeholder="the mill"
+          value={desk.current.end}
+          on.change={desk.change(it => it.end = value)}
+        />
+      </label>
+    </div>
+    <div class="row">
+      <button class="primary">"Start labeling" <Icon name={icons.arrow_right}/></button>
+    </div>
+  </form>
 }

@@ -40,11 +40,14 @@ pub view Strip() {
 
 view Scene(is_asking: Bool) {
   <div class="scene">
-    <Picture
-      survey={practice.solution()}
-      description={practice.description}
-      has_homes_at_ends={true}
-    />
+    match desk.sheet {
+      :practice => <Picture
+        survey={practice.solution()}
+        description={practice.description}
+        has_homes_at_ends={true}
+      />
+      :own => <Picture survey={desk.current.survey} description="A sketch of your answers"/>
+    }
     for stretch in desk.stretches[1..] key stretch.from {
       <div class="cut" style.left="{percent(stretch.from)}%"></div>
     }

@@ -15,7 +15,7 @@ task follow_window {
   }
 }
 
-pub view Picture(survey: Survey, description: Str, has_homes_at_ends: Bool) {
+pub view Picture(survey: Survey, description: Str, has_homes_at_ends: Bool = false) {
   live scale = @width / F64(survey.length())
   live ways = survey.seen.map(seen => (seen.way, seen.surface)).all
   live waters = survey.seen.map(seen => seen.water).all.filter(run => run.value != :dry)

@@ -31,6 +31,10 @@ pub fn Survey.shared_answer(self, topic: Topic, from: Size, to: Size) -> Answer?
   only.value
 }
 
+pub fn Survey.has_answers_past(self, distance: Size) -> Bool {
+  @seen.touching(distance, @length()).any(run => run.value != Seen {})
+}
+
 // Any part of the mark that's past the end of the road is left out.
 pub fn Survey.add(edit self, mark: Mark) {
   claim @length() == old @length()
