@@ -1,5 +1,6 @@
 // The form that asks one question.
 import icons { Icon }
+import ./coach { Coach }
 import ./desk
 import ./interview { SpanFields }
 import ./picture/picture { Sample }
@@ -25,6 +26,7 @@ pub view Question(topic: Topic) {
       }
       <NextButton/>
     </div>
+    if desk.sheet == :practice { <Coach topic={topic}/> }
   </form>
 }
 

@@ -1,8 +1,10 @@
 // The first step, which introduces the practice road or asks about her own.
 import icons { Icon }
+import widgets/dialog
 import widgets/toasts
 import ./desk
 import ./interview
+import ./rules/practice
 import ./rules/road { Length, meters }
 
 pub view Start() {
@@ -10,6 +12,17 @@ pub view Start() {
     :practice => <Introduction/>
     :own => <OwnRoad/>
   }
+}
+
+action show_finished() {
+  skip if running
+
+  if not desk.is_blank and desk.current.survey != practice.solution() {
+    if not await dialog.confirm("Replace your practice answers?", accept: "Replace them") { return }
+  }
+
+  desk.change(it => it.survey = practice.solution())
+  interview.go_to(:labels)
 }
 
 view Introduction() {
@@ -25,6 +38,7 @@ view Introduction() {
       <button class="primary" on.click={interview.go_on()}>
         "Start labeling" <Icon name={icons.arrow_right}/>
       </button>
+      <button on.click={show_finished()}>"See it finished"</button>
     </div>
   </div>
 }

@@ -1,4 +1,5 @@
 // A made-up road to learn on.
+import ./answers { Answer, Topic }
 import ./road { Road }
 import ./survey { Mark, Survey }
 
@@ -37,4 +38,31 @@ pub fn solution() -> Survey {
   }
 
   solved
+}
+
+// How many meters out she may be about where something starts or stops.
+const slack = 20
+
+fn is_fair(answer: Answer, meter: Size, solved: Survey) -> Bool {
+  is_hidden = solved.seen.at(meter)?.sight != some(:clear)
+  if is_hidden and answer is :surface(_) | :way(:unsure) { return true }
+  nearby = solved.seen.touching(max(meter - slack, 0), meter + slack + 1)
+  nearby.any(run => run.value.answer_to(answer.topic()) == answer)
+}
+
+// The first part of the solution that she has overlooked or answered differently.
+pub fn first_miss(answered: Survey, topic: Topic) -> Mark? {
+  (solved, given) = (solution(), answered.lane(topic))
+  for expected in solved.lane(topic).all {
+    marks = given.touching(expected.from, expected.to)
+    if not expected.value.is_blank() and marks.all(mark => mark.value != expected.value) {
+      return expected
+    }
+
+    for meter in expected.from..expected.to {
+      if given.at(meter) is some(answer) and not is_fair(answer, meter, solved) { return expected }
+    }
+  }
+
+  none
 }

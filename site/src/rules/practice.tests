@@ -1,0 +1,23 @@
+import ./helpers { Stroke, mark, survey_of }
+
+test "a boundary may be a little out, but not far, and may not leave a gap" {
+  for (road_ends, track_starts, is_right) in [
+    (345, 345, true), (320, 320, false), (355, 365, false),
+  ] {
+    answered =
+      survey_of(800, [mark(0, road_ends, :way(:road)), mark(track_starts, 800, :way(:track))])
+    expect (first_miss(answered, :way) is none) == is_right
+  }
+}
+
+test "under the trees, any surface will do, and so will not knowing the kind" {
+  var answered = solution()
+  answered.correct(580, 740, [:way(:unsure), :surface(:paved)])
+  expect Topic.all.all(topic => first_miss(answered, topic) is none)
+}
+
+test "being shown each miss in turn ends with none" (strokes: List<Stroke>, topic: Topic) {
+  var answered = survey_of(800, strokes.map(it => mark(it.from * 35, it.to * 35, it.answer)))
+  for _ in solution().lane(topic).all { answered.add(first_miss(answered, topic) else break) }
+  expect first_miss(answered, topic) is none
+}
