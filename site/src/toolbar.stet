@@ -2,6 +2,7 @@
 import icons { Icon }
 import widgets/dialog
 import ./desk { Sheet }
+import ./guide_sheet { GuideSheet }
 
 action ask_to_start_over() {
   skip if running
@@ -16,6 +17,8 @@ action ask_to_start_over() {
 }
 
 pub view Toolbar() {
+  var shows_guide = false
+
   <div class="row">
     <div class="segmented" role="group" aria-label="Which road">
       for sheet in Sheet.all {
@@ -24,6 +27,9 @@ pub view Toolbar() {
         </button>
       }
     </div>
+    <button class="ghost" on.click={@shows_guide = true}>
+      <Icon name={icons.book_open}/>"Labeling guide"
+    </button>
     <button class="ghost" disabled={desk.is_blank} on.click={ask_to_start_over()}>
       "Start over"
     </button>
@@ -46,4 +52,5 @@ pub view Toolbar() {
       <Icon name={icons.redo_2}/>
     </button>
   </div>
+  if @shows_guide { <GuideSheet on.close={@shows_guide = false}/> }
 }

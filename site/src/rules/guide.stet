@@ -1,5 +1,5 @@
 // The sample labeling guide, which turns what was seen into labels in OpenStreetMap's style.
-import ./answers { Seen, Way }
+import ./answers { Answer, Seen, Way }
 import ./runs { Run, Runs }
 import ./survey { Survey }
 
@@ -70,6 +70,11 @@ pub fn labels(seen: Seen) -> List<Label> {
   }
 
   found
+}
+
+// The labels that one answer brings by itself.
+pub fn labels_from(answer: Answer) -> List<Label> {
+  labels(Seen {}.answered(answer)).filter(label => answer is :way(_) or label != :unknown_way)
 }
 
 // The type of the result says that the stretches have no gaps or overlaps, and that neighbors with
