@@ -22,7 +22,8 @@ main {
 }
 
 h1 { font-size: clamp(1.6rem, 4vw, 2rem); }
-h2 { font-size: 1.35rem; }
+h2 { font-family: var(--font-heading); font-size: 1.45rem; }
+h2, h3, p { margin-bottom: 0; }
 
 .masthead { display: flex; flex-wrap: wrap; gap: 0.75rem 1.5rem; align-items: center; justify-content: space-between; }
 
@@ -33,3 +34,7 @@ h2 { font-size: 1.35rem; }
 
 /* The heading takes the focus only so that a screen reader reads out the new step. */
 #step-heading { outline: none; }
+
+@media (max-width: 40rem) {
+  .steps [role=tablist] { display: grid; grid-template-columns: repeat(3, 1fr); gap: 0; }
+}

@@ -28,4 +28,5 @@ hgroup { display: flex; flex-wrap: wrap; gap: 0.1rem 0.9rem; align-items: baseli
 
 @media (max-width: 40rem) {
   .choice :global(svg) { width: 3rem; }
+  .where p { order: -1; width: 100%; }
 }

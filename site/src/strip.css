@@ -59,6 +59,11 @@ button.bar:hover { filter: brightness(1.08); }
 .piece.guessed { background: var(--guessed); color: #211a12; }
 .cut { position: absolute; inset-block: 0; border-left: 1px dashed #fffd; }
 
+.legend { display: flex; flex-wrap: wrap; gap: 0 1rem; margin-block: 0.15rem -0.55rem; color: var(--muted-foreground); font-size: 0.75rem; }
+.key::before { content: ""; display: inline-block; width: 0.65rem; height: 0.65rem; margin-right: 0.35rem; border-radius: 2px; background: var(--sure); }
+.key.guessed::before { background: var(--guessed); }
+.tip { margin-inline-start: auto; }
+
 /* A bar drops the words that it has no room for. Its tooltip still has them. */
 @container (max-width: 9rem) { .bar small { position: absolute; opacity: 0; } }
 @container (max-width: 3.5rem) { .mark span { font-size: 0; } .mark span::first-letter { font-size: 0.78rem; } }
@@ -67,4 +72,5 @@ button.bar:hover { filter: brightness(1.08); }
 @media (max-width: 40rem) {
   .strip { grid-template-columns: 0 minmax(0, 1fr); row-gap: 1px; }
   .lane-name { grid-column: 2; font-size: 0.7rem; }
+  .lane.outcome, .tip { margin: 0; }
 }

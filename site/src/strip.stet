@@ -35,6 +35,13 @@ pub view Strip() {
         <StretchBar number={i + 1} stretch={stretch}/>
       }
     </div>
+    <div class="legend">
+      <span class="key">"Seen"</span>
+      <span class="key guessed">"Guessed, or of unknown kind"</span>
+      if desk.current.survey.has_answers_past(0) {
+        <span class="tip">"Press any answer above to change it."</span>
+      }
+    </div>
   </section>
 }
 

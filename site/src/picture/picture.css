@@ -52,5 +52,6 @@ text { fill: #6b4e00; font: 700 16px var(--font-sans); text-anchor: middle; }
 
 .undergrowth { stroke: #1f3d26; stroke-width: 30; }
 .puffs { fill: #f5f7f9; filter: blur(3px); }
-.gloom { fill: #151c22f5; filter: blur(2px); }
+.cloud .guess { stroke: #44525c; }
+.gloom { fill: #26332f; filter: blur(2px); }
 .guess { stroke: #fff; stroke-width: 2; stroke-dasharray: 1 6; stroke-linecap: round; }

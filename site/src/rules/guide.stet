@@ -4,7 +4,7 @@ import ./runs { Run, Runs }
 import ./survey { Survey }
 
 pub table Label    | key: Str  | value: Str                     | reason: Str {
-  minor_road       | "highway" | "unclassified"                 | "A road between places. “Unclassified” means minor, not unknown."
+  minor_road       | "highway" | "unclassified"                 | "It means a minor road, and not an unknown one."
   street           | "highway" | "residential"                  | "A street that serves the homes along it."
   track            | "highway" | "track"                        | "Wide enough for a vehicle, and leads to fields or forest."
   path             | "highway" | "path"                         | "Too narrow for a car."
