@@ -25,8 +25,9 @@ pub view DragArea() {
     if not held.has_moved and (event.x - held.first_x).abs() < least_drag { return }
 
     @drag = Drag { ..held, has_moved: true }
-    first = ruler.distance_at(held.first_x / event.width, desk.length)
-    here = ruler.distance_at(event.x / event.width, desk.length)
+    edges = desk.current.survey.seen.all.map(run => Int(run.from))
+    first = ruler.distance_at(held.first_x / event.width, desk.length, edges)
+    here = ruler.distance_at(event.x / event.width, desk.length, edges)
     interview.set_span(min(first, here), max(first, here))
   }
 

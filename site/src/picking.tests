@@ -1,5 +1,5 @@
 import test_tabs { BrowserTab, css }
-import ./steps { lane, open_at, span }
+import ./steps { lane, mark, open_at, span }
 
 with test_tabs
 
@@ -59,4 +59,12 @@ test "the handles and the fields follow each other" {
   expect span(tab) == "0 to 360"
   tab.type("Starts at", "120")
   expect tab.value("Start handle") == "120" and tab.value("Stop handle") == "360"
+}
+
+test "a drag that nearly meets an earlier mark leaves no sliver" {
+  tab = open_at("1. Kind")
+  mark(tab, "Road", 0, 358)
+  drag_and_hold(tab, 364, 794)
+  tab.pointer_up()
+  expect span(tab) == "358 to 800"
 }

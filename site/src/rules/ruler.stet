@@ -14,17 +14,27 @@ expect ticks(800) == [100, 200, 300, 400, 500, 600, 700]
 expect ticks(2350) == [500, 1000, 1500, 2000]
 expect ticks(1).is_empty()
 
-// The distance at a fraction of the strip's width. It's rounded, since a hand isn't exact, but the
-// far end can be reached even if it isn't a round number.
-pub fn distance_at(fraction: F64, length: Size) -> Int {
-  claim 0 <= result <= length
+// The distance at a fraction of the strip's width. A hand isn't exact, so this is a round number,
+// or else an end of the road or one of `edges` if that's close. Near misses would leave slivers.
+pub fn distance_at(fraction: F64, length: Size, edges: [Int]) -> Int {
+  claim 0 <= result <= length or edges.has(result)
 
   grain = max(spacing(length) / 20, 1)
   exact = (fraction * F64(length)).round().to_int_clamped(0, length)
-  if length - exact <= grain / 2 { return length }
+  var nearest: Int = if exact < length / 2 { 0 } else { length }
+  for edge in edges {
+    if (edge - exact).abs() < (nearest - exact).abs() { nearest = edge }
+  }
+
+  if (nearest - exact).abs() <= max(length / 100, grain / 2) { return nearest }
   (exact + grain / 2) / grain * grain
 }
 
-expect distance_at(0.452, 800) == 360
-expect distance_at(-0.2, 800) == 0
-expect distance_at(0.999, 2351) == 2351
+expect distance_at(0.452, 800, []) == 360
+expect distance_at(0.452, 800, [100, 357, 370]) == 357
+expect distance_at(0.009, 800, []) == 0
+expect distance_at(0.999, 2351, []) == 2351
+
+test "a drag never leaves the road" (percent: i8, length: u16) {
+  expect 0 <= distance_at(F64(percent) / 100.0, length, []) <= length
+}
