@@ -60,6 +60,7 @@ pub fn submit() -> Bool {
     none => desk.change(road => road.survey.add(mark))
   }
 
+  @entry = Draft(desk.current.survey, mark.value.topic(), reached: mark.to)
   true
 }
 

@@ -58,11 +58,13 @@ view MarkButtons() {
 view NextButton() {
   live is_pending = interview.entry.choice is not none
 
-  <button
-    type="button"
-    class="next"
-    on.click={if not @is_pending or interview.submit() { interview.go_on() }}
-  >
+  fn go_on(click: PointerEvent) {
+    // The next question has its button in the same place, so a double click would skip it.
+    if click.click_count == 2 { return }
+    if not @is_pending or interview.submit() { interview.go_on() }
+  }
+
+  <button type="button" class="next" on.click={go_on(event)}>
     if @is_pending { "Mark it and go on" } else { "Go on" }
     <Icon name={icons.arrow_right}/>
   </button>

@@ -76,3 +76,15 @@ test "removing the ford joins the stretches on either side of it" {
   tab.click("Remove")
   expect lane(tab, "water").is_empty() and tab.is_visible("Stretch 2, 300–600 m")
 }
+
+test "after a part that she can't tell, the next part is offered" {
+  tab = open_at("1. Kind")
+  mark(tab, "Can’t tell", 0, 200)
+  expect span(tab) == "200 to 800"
+}
+
+test "a double click doesn't skip the question about what's hidden" {
+  tab = open_at("1. Kind")
+  tab.double_click("Go on")
+  expect tab.is_visible("Does it vanish anywhere?")
+}

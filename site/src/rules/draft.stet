@@ -20,15 +20,17 @@ pub table Problem | message: Str {
 }
 
 // Every part of a road has a kind and a surface, so those questions offer the next part to answer.
-pub fn Draft.new(survey: Survey, topic: Topic) -> Draft {
+// `reached` is how far along she has got, so that a part she can't tell isn't offered at once
+// again.
+pub fn Draft.new(survey: Survey, topic: Topic, reached: Size = 0) -> Draft {
   open = survey.seen.map(seen => match topic {
     :way => seen.way == :unsure
     :surface => seen.surface == :unsure and seen.sight == :clear
     :sight | :water => false
   })
 
-  next = open.all.first_where(run => run.value) else return Draft {}
-  Draft { from: next.from, to: next.to }
+  next = open.all.first_where(run => run.value and run.to > reached) else return Draft {}
+  Draft { from: max(next.from, reached), to: next.to }
 }
 
 pub fn Draft.span(self, length: Size) -> Span fails Problem {
