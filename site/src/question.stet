@@ -58,13 +58,11 @@ view MarkButtons() {
 view NextButton() {
   live is_pending = interview.entry.choice is not none
 
-  fn go_on(click: PointerEvent) {
-    // The next question has its button in the same place, so a double click would skip it.
-    if click.click_count == 2 { return }
+  fn go_on() {
     if not @is_pending or interview.submit() { interview.go_on() }
   }
 
-  <button type="button" class="next" on.click={go_on(event)}>
+  <button type="button" class="next" on.click={go_on()}>
     if @is_pending { "Mark it and go on" } else { "Go on" }
     <Icon name={icons.arrow_right}/>
   </button>
