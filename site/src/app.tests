@@ -1,5 +1,8 @@
+import json
 import test_tabs { css, open_tab }
-import ./steps { open_at }
+import ./rules/road { Road }
+import ./rules/survey { Mark, Survey }
+import ./steps { mark, open_at }
 
 with test_tabs
 
@@ -20,4 +23,19 @@ test "random clicking and typing breaks nothing" {
   tab = open_tab("/")
   tab.click(each("See it finished", "My road"))
   tab.run_random_steps(60)
+}
+
+test "the longest road, with two hundred stretches, loads and takes a mark" {
+  set_time_limit(120s)
+  var long = Survey(100_000)
+  for i in 0..100 {
+    long.add(Mark { from: i * 1000, to: i * 1000 + 10, value: :water(:ford) })
+  }
+
+  tab = open_at("My road")
+  tab.store(:local, "own-road", json.encode(Road { survey: long }))
+  tab.reload()
+  tab.click("1. Kind")
+  mark(tab, "Track", 99_999, 100_000)
+  expect tab.is_visible("Stretch 201, 99,999–100,000 m")
 }

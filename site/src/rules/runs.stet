@@ -19,6 +19,7 @@ pub type Runs<T: Equal + Copy + Owned> { pub readonly all: List<Run<T>>, pub rea
   claim every meter in 0..@length {
     any run in @all { run.from <= meter < run.to }
   }
+  // allow(slow-guard): runs are marked by hand, so a saved road has only dozens of them.
   claim every later in 0..@all.size {
     every earlier in 0..later { @all[earlier].to <= @all[later].from }
   }
