@@ -49,6 +49,8 @@ pub fn Survey.add(edit self, mark: Mark) {
   var marked = Runs<Seen>.new()
   for i, run in @seen.all {
     invariant marked.length == if i == 0 { 0 } else { @seen.all[i - 1].to }
+
+    // The part that has been rebuilt differs from the old road only inside the mark.
     invariant every meter in 0..marked.length {
       @seen.at(meter) is some(before)
         and marked.at(meter)
