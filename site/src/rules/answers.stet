@@ -27,6 +27,10 @@ pub fn Answer.topic(self) -> Topic {
 // The answer that stands wherever she hasn't marked anything.
 pub fn Topic.blank(self) -> Answer { Seen {}.answer_to(self) }
 
+// Nothing is taken for granted but that the road is visible and dry.
+claim Topic.way.blank() == :way(:unsure) and Topic.surface.blank() == :surface(:unsure)
+claim Topic.sight.blank() == :sight(:clear) and Topic.water.blank() == :water(:dry)
+
 pub fn Answer.is_blank(self) -> Bool { self == @topic().blank() }
 
 // All that she has said about one spot on the road.
@@ -39,6 +43,14 @@ pub data Seen is Json {
 
 pub fn Seen.answer_to(self, topic: Topic) -> Answer {
   claim result.topic() == topic
+
+  // The claims on a survey read her answers through this, so it's tied to the fields here.
+  claim match result {
+    :way(way) => topic == :way and way == @way
+    :sight(sight) => topic == :sight and sight == @sight
+    :surface(surface) => topic == :surface and surface == @surface
+    :water(water) => topic == :water and water == @water
+  }
 
   match topic {
     :way => :way(@way)

@@ -10,6 +10,7 @@ pub data Survey is Json { seen: Runs<Seen> }
 
 pub fn Survey.new(length: Size) -> Survey {
   claim result.length() == length
+  claim every meter in 0..length { result.seen.at(meter) == some(Seen {}) }
 
   var seen = Runs<Seen>.new()
   seen.extend(length, Seen {})
@@ -17,6 +18,12 @@ pub fn Survey.new(length: Size) -> Survey {
 }
 
 pub fn Survey.length(self) -> Size { @seen.length }
+
+// What she has said in answer to one question at one meter. It's none off the road.
+spec fn Survey.said(self, topic: Topic, meter: Int) -> Answer? {
+  seen = try @seen.at(meter)
+  seen.answer_to(topic)
+}
 
 // Her answers to one question, from one end of the road to the other.
 pub fn Survey.lane(self, topic: Topic) -> Runs<Answer> { @seen.map(seen => seen.answer_to(topic)) }
@@ -35,16 +42,25 @@ pub fn Survey.has_answers_past(self, distance: Size) -> Bool {
   @seen.touching(distance, @length()).any(run => run.value != Seen {})
 }
 
+// If a change lost track of what's hidden, a surface that she never saw could become a label.
+spec fn hides_the_same(survey: Survey, earlier: Survey) -> Bool {
+  every meter in 0..earlier.length() {
+    survey.seen.at(meter)?.sight == earlier.seen.at(meter)?.sight
+  }
+}
+
 // Any part of the mark that's past the end of the road is left out.
 pub fn Survey.add(edit self, mark: Mark) {
   claim @length() == old @length()
   claim every meter in 0..@length() {
-    if mark.has(meter) {
+    if mark.from <= meter < mark.to {
       old @seen.at(meter) is some(before) and @seen.at(meter) == some(before.answered(mark.value))
     } else {
       @seen.at(meter) == old @seen.at(meter)
     }
   }
+
+  claim if mark.value is not :sight(_) { hides_the_same(self, old self) }
 
   var marked = Runs<Seen>.new()
   for i, run in @seen.all {
@@ -70,6 +86,19 @@ pub fn Survey.remove(edit self, mark: Mark) {
   claim @length() == old @length()
   claim every meter in 0..@length() { mark.has(meter) or @seen.at(meter) == old @seen.at(meter) }
 
+  // Under the mark, its own question is left blank, and the other three keep their answers.
+  claim every meter in 0..@length() {
+    every topic: Topic {
+      if mark.from <= meter < mark.to and topic == mark.value.topic() {
+        @said(topic, meter) == some(topic.blank())
+      } else {
+        @said(topic, meter) == old @said(topic, meter)
+      }
+    }
+  }
+
+  claim if mark.value is not :sight(_) { hides_the_same(self, old self) }
+
   @add(Mark { ..mark, value: mark.value.topic().blank() })
 }
 
@@ -80,6 +109,22 @@ pub fn Survey.revise(edit self, before: Mark, after: Mark) {
     before.has(meter) or after.has(meter) or @seen.at(meter) == old @seen.at(meter)
   }
 
+  claim every meter in 0..@length() {
+    every topic: Topic {
+      if after.from <= meter < after.to and topic == after.value.topic() {
+        @said(topic, meter) == some(after.value)
+      } else if before.from <= meter < before.to and topic == before.value.topic() {
+        @said(topic, meter) == some(topic.blank())
+      } else {
+        @said(topic, meter) == old @said(topic, meter)
+      }
+    }
+  }
+
+  claim if before.value is not :sight(_) and after.value is not :sight(_) {
+    hides_the_same(self, old self)
+  }
+
   @remove(before)
   @add(after)
 }
@@ -88,6 +133,18 @@ pub fn Survey.revise(edit self, before: Mark, after: Mark) {
 pub fn Survey.correct(edit self, from: Size, to: Size, corrections: [Answer]) {
   claim @length() == old @length()
   claim every meter in 0..@length() { from <= meter < to or @seen.at(meter) == old @seen.at(meter) }
+
+  // Inside it, each question gets the last correction to it, or else keeps its answer.
+  claim every meter in from..min(to, @length()) {
+    every topic: Topic {
+      match corrections.last_where(answer => answer.topic() == topic) {
+        some(latest) => @said(topic, meter) == some(latest)
+        none => @said(topic, meter) == old @said(topic, meter)
+      }
+    }
+  }
+
+  claim if corrections.all(answer => answer is not :sight(_)) { hides_the_same(self, old self) }
 
   for answer in corrections { @add(Mark { from, to, value: answer }) }
 }

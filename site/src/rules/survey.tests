@@ -44,3 +44,11 @@ test "each meter has the latest answer that was given for it" (
     expect lane.at(meter) == some(latest?.answer else topic.blank())
   }
 }
+
+test "moving the end of a kind leaves what's hidden there" {
+  (track, trees, paved) =
+    (mark(0, 80, :way(:track)), mark(50, 100, :sight(:trees)), mark(0, 100, :surface(:paved)))
+  var survey = survey_of(100, [track, trees, paved])
+  survey.revise(track, mark(0, 60, :way(:track)))
+  expect survey == survey_of(100, [mark(0, 60, :way(:track)), trees, paved])
+}
