@@ -55,3 +55,14 @@ test "a stretch on the strip leads to its labels" {
   tab.click("Stretch 4, 480–600 m")
   expect tab.is_focused(css("#stretch-4"))
 }
+
+test "a stretch of unknown kind or with a guessed crossing isn't shown as seen" {
+  tab = open_at("1. Kind")
+  mark(tab, "Track", 200, 800)
+  tab.click("4. Water")
+  mark(tab, "Guess", 400, 420)
+  tab.click("Your labels")
+  expect tab.texts(css(".piece")) == ["1", "2", "3", "4"]
+  expect tab.texts(css(".piece.guessed")) == ["1", "3"]
+  expect tab.texts(css(".stretch.guessed h3")) == ["0–200 m", "400–420 m"]
+}

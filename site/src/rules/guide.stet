@@ -21,6 +21,15 @@ pub table Label    | key: Str  | value: Str                     | reason: Str {
 
 pub fn Label.text(self) -> Text { "{@key}={@value}" }
 
+// The claims below pick out labels by their keys, so a key that's wrong here would slip past them.
+claim every label: Label {
+  (label.key == "highway") == (label is :minor_road | :street | :track | :path | :unknown_way)
+    and (label.key == "surface") == (label is :paved | :unpaved)
+    and (label.key == "bridge") == (label == :bridge)
+    and (label.key == "ford") == (label == :ford)
+    and (label.key == "fixme") == (label is :guessed_line | :guessed_crossing | :guessed_both)
+}
+
 // Different labels read differently, so stretches that aren't joined never look alike.
 claim every a: Label {
   every b: Label { a == b or a.key != b.key or a.value != b.value }
@@ -43,11 +52,25 @@ table highway_label(way: Way) -> Label {
 // The labels always come in the same order, so that equal sets of them are equal lists.
 pub fn labels(seen: Seen) -> List<Label> {
   spec is_visible = seen.sight == :clear
+  claim result.has(:minor_road) == (seen.way == :road)
+  claim result.has(:street) == (seen.way == :street)
+  claim result.has(:track) == (seen.way == :track)
+  claim result.has(:path) == (seen.way == :path)
+  claim result.has(:unknown_way) == (seen.way == :unsure)
   claim result.has(:paved) == (is_visible and seen.surface == :paved)
   claim result.has(:unpaved) == (is_visible and seen.surface == :unpaved)
   claim result.has(:bridge) == (is_visible and seen.water == :bridge)
+  claim result.has(:above) == result.has(:bridge)
   claim result.has(:ford) == (is_visible and seen.water == :ford)
   claim result.any(label => label.key == "fixme") == (not is_visible or seen.water == :unsure)
+  claim result.has(:guessed_line) == (not is_visible and seen.water == :dry)
+  claim result.has(:guessed_crossing) == (is_visible and seen.water == :unsure)
+  claim result.has(:guessed_both) == (not is_visible and seen.water != :dry)
+
+  // A map editor keeps one value for each key, so a second would be lost in the paste.
+  claim every later in 0..result.size {
+    every earlier in 0..later { result[earlier].key != result[later].key }
+  }
 
   var found: List<Label> = [highway_label(seen.way)]
   if seen.sight != :clear {
@@ -77,6 +100,14 @@ pub fn labels_from(answer: Answer) -> List<Label> {
   labels(Seen {}.answered(answer)).filter(label => answer is :way(_) or label != :unknown_way)
 }
 
+spec fn are_same_set(first: [Label], second: [Label]) -> Bool {
+  every label: Label { first.has(label) == second.has(label) }
+}
+
+proof fn same_set_is_same_list(first: Seen, second: Seen) {
+  claim if are_same_set(labels(first), labels(second)) { labels(first) == labels(second) }
+}
+
 // The type of the result says that the stretches have no gaps or overlaps, and that neighbors with
 // identical labels are joined.
 pub fn stretches(survey: Survey) -> Runs<List<Label>> {
@@ -96,5 +127,32 @@ pub fn stretches(survey: Survey) -> Runs<List<Label>> {
     }
   }
 
-  survey.seen.map(labels)
+  // A stretch is shown as seen just if, at each meter, she saw it and could tell its kind and how
+  // it crosses any water.
+  claim every stretch in result.all {
+    every meter in stretch.from..stretch.to {
+      survey.seen.at(meter) is some(seen)
+        and is_guess(stretch)
+          == (seen.sight != :clear or seen.way == :unsure or seen.water == :unsure)
+    }
+  }
+
+  // She's never told to split her line between the same labels, even in another order.
+  claim every i in 1..result.all.size {
+    not are_same_set(result.all[i - 1].value, result.all[i].value)
+  }
+
+  found = survey.seen.map(labels)
+  prove every i in 1..found.all.size {
+    not are_same_set(found.all[i - 1].value, found.all[i].value)
+  } by {
+    if survey.seen.at(found.all[i - 1].from) is some(first)
+        and survey.seen.at(found.all[i].from) is some(second) {
+      prove found.all[i - 1].value == labels(first)
+      prove found.all[i].value == labels(second)
+      same_set_is_same_list(first, second)
+    }
+  }
+
+  found
 }

@@ -57,3 +57,35 @@ test "neighbors never read the same, in any order" (strokes: List<Stroke>) {
   for i in 1..texts.size { expect texts[i - 1] != texts[i] }
   expect found.sum(stretch => stretch.to - stretch.from) == short_road
 }
+
+test "each label is spelled as a map editor expects" {
+  expect Label.all.map(label => "{label.name} {label.text()}") == [
+    "minor_road highway=unclassified",
+    "street highway=residential",
+    "track highway=track",
+    "path highway=path",
+    "unknown_way highway=road",
+    "paved surface=paved",
+    "unpaved surface=unpaved",
+    "bridge bridge=yes",
+    "above layer=1",
+    "ford ford=yes",
+    "guessed_line fixme=not visible, line is a guess",
+    "guessed_crossing fixme=water crossing, type unknown",
+    "guessed_both fixme=not visible, line and water crossing are guesses",
+  ]
+}
+
+test "a bridge is above the stream, whatever its surface" {
+  expect outline([
+    mark(0, 100, :way(:track)),
+    mark(0, 100, :water(:bridge)),
+    mark(0, 30, :surface(:paved)),
+    mark(30, 60, :surface(:unpaved)),
+  ])
+    == [
+      "0-30 highway=track surface=paved bridge=yes layer=1",
+      "30-60 highway=track surface=unpaved bridge=yes layer=1",
+      "60-100 highway=track bridge=yes layer=1",
+    ]
+}
