@@ -23,6 +23,14 @@ pub table Problem | message: Str {
 // `reached` is how far along she has got, so that a part she can't tell isn't offered at once
 // again.
 pub fn Draft.new(survey: Survey, topic: Topic, reached: Size = 0) -> Draft {
+  claim result.choice is none and result.replaces is none
+
+  // She may mark the offered part without a second look, so it never covers an earlier answer.
+  claim if result.from is some(from) and result.to is some(to) {
+    reached <= from < to
+      and every meter in from..to { survey.said(topic, meter) == some(topic.blank()) }
+  }
+
   open = survey.seen.map(seen => match topic {
     :way => seen.way == :unsure
     :surface => seen.surface == :unsure and seen.sight == :clear
@@ -44,6 +52,15 @@ pub fn Draft.span(self, length: Size) -> Span fails Problem {
 }
 
 pub fn Draft.mark(self, length: Size) -> Mark fails Problem {
+  claim succeeds
+    == (@choice is not none
+      and @from is some(from)
+      and @to is some(to)
+      and 0 <= from < to <= length)
+  claim if succeeds {
+    @choice == result.value and @from == result.from and @to == result.to
+  }
+
   choice = @choice else fail Problem.no_choice
   span = @span(length)
   Mark { from: span.from, to: span.to, value: choice }

@@ -48,6 +48,21 @@ pub fn Runs.touching(self, from: Size, to: Size) -> List<Run<T>> {
   @all.filter(run => run.from < to and from < run.to)
 }
 
+pub proof fn Runs.changes_unless_one_run(self, from: Size, to: Size) {
+  claim if from < to <= @length and @touching(from, to).size != 1 {
+    any meter in from..to { @at(meter) != @at(from) }
+  }
+
+  if from < to <= @length and @all.find_where(run => run.has(from)) is some(i) {
+    if @all[i].to < to {
+      prove @at(@all[i + 1].from) != @at(from)
+    } else {
+      prove every j in 0..@all.size { (@all[j].from < to and from < @all[j].to) == (j == i) }
+      prove @touching(from, to).size == 1
+    }
+  }
+}
+
 // Carries the road on as far as `to`. It does nothing if the road is already that long.
 pub fn Runs.extend(edit self, to: Size, value: T) {
   claim @length == max(old @length, to)

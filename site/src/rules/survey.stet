@@ -20,25 +20,60 @@ pub fn Survey.new(length: Size) -> Survey {
 pub fn Survey.length(self) -> Size { @seen.length }
 
 // What she has said in answer to one question at one meter. It's none off the road.
-spec fn Survey.said(self, topic: Topic, meter: Int) -> Answer? {
+pub spec fn Survey.said(self, topic: Topic, meter: Int) -> Answer? {
   seen = try @seen.at(meter)
   seen.answer_to(topic)
 }
 
 // Her answers to one question, from one end of the road to the other.
-pub fn Survey.lane(self, topic: Topic) -> Runs<Answer> { @seen.map(seen => seen.answer_to(topic)) }
+pub fn Survey.lane(self, topic: Topic) -> Runs<Answer> {
+  claim result.length == @length()
+  claim every meter in 0..@length() { result.at(meter) == @said(topic, meter) }
+
+  @seen.map(seen => seen.answer_to(topic))
+}
 
 pub fn Survey.marks(self, topic: Topic) -> List<Mark> {
+  // A mark that reached too far would take other answers with it when she moved or removed it.
+  claim every mark in result {
+    not mark.value.is_blank()
+      and mark.from < mark.to
+      and every meter in mark.from..mark.to { @said(topic, meter) == some(mark.value) }
+  }
+
+  claim every meter in 0..@length() {
+    @said(topic, meter) == some(topic.blank()) or any mark in result { mark.has(meter) }
+  }
+
   @lane(topic).all.filter(mark => not mark.value.is_blank())
 }
 
 // This is none if the answer changes between the two points.
 pub fn Survey.shared_answer(self, topic: Topic, from: Size, to: Size) -> Answer? {
-  [only] = @lane(topic).touching(from, to) else return none
+  claim if result is not none {
+    every meter in from..min(to, @length()) { @said(topic, meter) == result }
+  }
+
+  claim if result is none and from < to <= @length() {
+    any meter in from..to { @said(topic, meter) != @said(topic, from) }
+  }
+
+  [only] = @lane(topic).touching(from, to) else {
+    proof @lane(topic).changes_unless_one_run(from, to)
+    return none
+  }
+
   only.value
 }
 
 pub fn Survey.has_answers_past(self, distance: Size) -> Bool {
+  // This decides whether she's told that a shorter road has dropped some of her answers.
+  claim result == any meter in distance..@length() { @seen.at(meter) != some(Seen {}) }
+
+  prove every run in @seen.touching(distance, @length()) {
+    @seen.at(max(run.from, distance)) == some(run.value)
+  }
+
   @seen.touching(distance, @length()).any(run => run.value != Seen {})
 }
 
