@@ -1,5 +1,6 @@
 // What a picture can't settle, as questions for someone who knows the ground.
 import ./answers { Seen }
+import ./guide
 import ./runs { Run }
 import ./survey { Survey }
 
@@ -16,6 +17,21 @@ pub table Doubt | question: Str {
 pub type Question = Run<Doubt>
 
 fn Doubt.arises(self, seen: Seen) -> Bool {
+  // Someone is asked about just what the labels leave unknown, and about each crossing.
+  spec given = guide.labels(seen)
+  claim result == match self {
+    :way => given.has(:unknown_way)
+    :surface => not (given.has(:paved)
+      or given.has(:unpaved)
+      or given.has(:guessed_line)
+      or given.has(:guessed_both))
+    :hidden => given.has(:guessed_line) or given.has(:guessed_both)
+    :crossing => given.has(:guessed_crossing) or given.has(:guessed_both)
+    :bridge => given.has(:bridge)
+    :ford => given.has(:ford)
+    :culvert => seen.water == :culvert and not given.has(:guessed_both)
+  }
+
   is_visible = seen.sight == :clear
   match self {
     :way => seen.way == :unsure
@@ -28,8 +44,26 @@ fn Doubt.arises(self, seen: Seen) -> Bool {
   }
 }
 
+// A question is about a part of the road, and its doubt arises all along that part.
+spec fn is_warranted(asked: Question, survey: Survey) -> Bool {
+  asked.from < asked.to and every meter in asked.from..asked.to {
+    survey.seen.at(meter) is some(seen) and asked.value.arises(seen)
+  }
+}
+
+spec fn is_asked_wherever_it_arises(doubt: Doubt, survey: Survey, all_asked: [Question]) -> Bool {
+  every meter in 0..survey.length() {
+    if survey.seen.at(meter) is some(seen) and doubt.arises(seen) {
+      any asked in all_asked { asked.value == doubt and asked.has(meter) }
+    }
+  }
+}
+
 // A doubt is asked about once for as far as it lasts, even where that's several stretches.
 fn questions_about(doubt: Doubt, survey: Survey) -> List<Question> {
+  claim every asked in result { is_warranted(asked, survey) }
+  claim is_asked_wherever_it_arises(doubt, survey, result)
+
   survey.seen
     .map(seen => doubt.arises(seen)).all
     .filter(run => run.value)
@@ -38,5 +72,20 @@ fn questions_about(doubt: Doubt, survey: Survey) -> List<Question> {
 
 // They're in the order that someone would come to them on the road.
 pub fn questions(survey: Survey) -> List<Question> {
-  Doubt.all.flat_map(doubt => questions_about(doubt, survey)).sorted_by(question => question.from)
+  claim every i in 1..result.size { result[i - 1].from <= result[i].from }
+
+  claim every asked in result { is_warranted(asked, survey) }
+  claim every doubt: Doubt { is_asked_wherever_it_arises(doubt, survey, result) }
+
+  var found = List<Question>()
+  for i, doubt in Doubt.all {
+    invariant every asked in found { is_warranted(asked, survey) }
+    invariant every earlier in Doubt.all[..i] {
+      is_asked_wherever_it_arises(earlier, survey, found)
+    }
+
+    found.append(questions_about(doubt, survey))
+  }
+
+  found.sorted_by(question => question.from)
 }
