@@ -1,4 +1,4 @@
-import test_tabs { css, open_tab }
+import test_tabs { BrowserTab, css }
 import ./steps { lane, mark, open_answered, open_at, span, stretches }
 
 with test_tabs
@@ -23,6 +23,8 @@ test "a mark can be undone and redone, by button or by key" {
   expect lane(tab, "way") == ["Road 0–100 m", "Path 100–800 m"]
   tab.press("ctrl+z")
   expect lane(tab, "way") == ["Road 0–800 m"]
+  tab.press("ctrl+shift+z")
+  expect lane(tab, "way") == ["Road 0–100 m", "Path 100–800 m"]
 }
 
 test "undoing closes a mark that was open" {
@@ -32,19 +34,74 @@ test "undoing closes a mark that was open" {
   expect tab.is_visible("Mark it") and span(tab) == " to "
 }
 
+// Each road has its own slot and its own undo, so the tests below try both.
+fn open_sheet(which: Sheet) -> BrowserTab {
+  tab = open_at(which.title)
+  tab.click("1. Kind")
+  tab
+}
+
+fn other_than(which: Sheet) -> Sheet {
+  if which == :own { :practice } else { :own }
+}
+
+fn saved_key(which: Sheet) -> Text { "{which.name}-road" }
+
+const warning = "What was saved for this road couldn’t be read, so it isn’t being used."
+
 test "two tabs add to the same road, and neither can undo the other's work" {
-  (first, second) = (open_at("1. Kind"), open_at("1. Kind"))
+  which = each(Sheet.practice, Sheet.own)
+  (first, second) = (open_sheet(which), open_sheet(which))
   mark(first, "Road", 0, 300)
   mark(second, "Track", 300, 800)
   expect lane(first, "way") == ["Road 0–300 m", "Track 300–800 m"]
   expect first.is_disabled("Undo")
+  first.press("ctrl+z")
+  expect lane(second, "way") == ["Road 0–300 m", "Track 300–800 m"]
+}
+
+test "a redo can't erase another tab's work" {
+  which = each(Sheet.practice, Sheet.own)
+  (first, second) = (open_sheet(which), open_sheet(which))
+  mark(first, "Road", 0, 300)
+  first.click("Undo")
+  expect first.is_enabled("Redo")
+  mark(second, "Track", 300, 800)
+  expect first.is_disabled("Redo")
+}
+
+test "another tab's change to the road that isn't shown ends that road's undo, and no other" {
+  which = each(Sheet.practice, Sheet.own)
+  first = open_sheet(which)
+  mark(first, "Road", 0, 300)
+  first.click(other_than(which).title)
+  first.click("1. Kind")
+  mark(first, "Path", 0, 100)
+  first.click("Path, 0–100 m")
+  mark(open_sheet(which), "Track", 300, 800)
+  expect first.is_enabled("Undo") and first.is_visible("Save change")
+  first.click(which.title)
+  expect first.is_disabled("Undo") and lane(first, "way") == ["Road 0–300 m", "Track 300–800 m"]
+}
+
+test "a mark that's open is closed when another tab changes the road" {
+  which = each(Sheet.practice, Sheet.own)
+  first = open_sheet(which)
+  mark(first, "Road", 0, 300)
+  first.click("Road, 0–300 m")
+  expect first.is_visible("Remove")
+  mark(open_sheet(which), "Path", 100, 200)
+  expect not first.is_visible("Remove")
 }
 
 test "a correction is closed when another tab changes the road" {
-  first = open_answered()
+  which = each(Sheet.practice, Sheet.own)
+  first = open_sheet(which)
+  mark(first, "Road", 0, 300)
+  first.click("Your labels")
   first.click("Correct stretch 1")
   expect first.is_visible("Correct 0–300 m")
-  mark(open_at("1. Kind"), "Path", 100, 200)
+  mark(open_sheet(which), "Path", 100, 200)
   expect first.count(css("dialog")) == 0
 }
 
@@ -57,5 +114,25 @@ test "a saved road with a gap in it isn't used" {
   tab.reload()
   tab.click("Your labels")
   expect stretches(tab) == ["0–800 m highway=road"]
-  expect tab.is_visible("What was saved for this road couldn’t be read, so it isn’t being used.")
+  expect tab.is_visible(warning)
+}
+
+test "a damaged save is warned of on its own road alone, and is set aside at the next change" {
+  which = each(Sheet.practice, Sheet.own)
+  tab = open_sheet(other_than(which))
+  mark(tab, "Path", 0, 100)
+  tab.click(which.title)
+  tab.click("1. Kind")
+  mark(tab, "Road", 0, 300)
+  damaged = (tab.stored(:local, saved_key(which)) else "").replace(`"from":300`, `"from":290`)
+  tab.store(:local, saved_key(which), damaged)
+  tab.reload()
+  expect tab.is_visible(warning) and lane(tab, "way").is_empty()
+  tab.click(other_than(which).title)
+  expect not tab.is_visible(warning) and lane(tab, "way") == ["Path 0–100 m"]
+  tab.click(which.title)
+  tab.click("1. Kind")
+  mark(tab, "Track", 0, 50)
+  expect not tab.is_visible(warning) and lane(tab, "way") == ["Track 0–50 m"]
+  expect tab.stored(:local, "{saved_key(which)}.unread") == damaged
 }
