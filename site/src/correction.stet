@@ -25,8 +25,10 @@ pub view Correction(stretch: Stretch, on.close) {
 
   fn save() {
     survey = @corrected
-    desk.change(road => road.survey = survey)
-    toasts.show("Corrected {span_text(stretch.from, stretch.to)}.", kind: :success)
+    if desk.change(road => road.survey = survey) {
+      toasts.show("Corrected {span_text(stretch.from, stretch.to)}.", kind: :success)
+    }
+
     on.close()
   }
 

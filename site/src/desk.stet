@@ -3,6 +3,7 @@
 import json { Json }
 import storage
 import extra/undo { History }
+import widgets/toasts
 import ./interview
 import ./rules/guide
 import ./rules/practice
@@ -52,7 +53,8 @@ pub live stretches = guide.stretches(@current.survey).all
 pub live can_undo = @histories[Int(@sheet)].can_undo()
 pub live can_redo = @histories[Int(@sheet)].can_redo()
 
-pub fn change(make_change: fn(edit Road)) {
+// Returns false, and changes nothing, if another tab had got there first.
+pub fn change(make_change: fn(edit Road)) -> ignorable Bool {
   var changed = copy @current
   make_change(edit changed)
   if changed != @current { @histories[Int(@sheet)].record(@current) }
@@ -67,8 +69,7 @@ pub fn turn_to(next: Sheet) {
 
 pub fn start_over() {
   blank = @sheet.blank_road()
-  change(it => it = blank)
-  interview.go_to(:start)
+  if change(it => it = blank) { interview.go_to(:start) }
 }
 
 pub fn step_back() {
@@ -81,9 +82,35 @@ pub fn step_forward() {
   if @histories[Int(@sheet)].redo(edit changed) { save(changed) }
 }
 
-fn save(changed: Road) {
-  if @sheet == :own { @own_slot.set(changed) } else { @practice_slot.set(changed) }
+fn replace_if_unchanged(edit saved: Road, shown: Road, changed: Road) -> Bool {
+  claim result == (old saved == shown)
+  claim saved == if result { changed } else { old saved }
+
+  if saved != shown { return false }
+  saved = changed
+  true
+}
+
+// A tab that was frozen may not have heard of another tab's work, and mustn't save over it.
+fn save(changed: Road) -> ignorable Bool {
+  shown = copy @current
+  is_accepted = if @sheet == :own {
+    @own_slot.change(saved => replace_if_unchanged(edit saved, shown, changed))
+  } else {
+    @practice_slot.change(saved => replace_if_unchanged(edit saved, shown, changed))
+  }
+
+  if not is_accepted {
+    forget_past(@sheet)
+    toasts.show(
+      "Another tab had changed this road, so your change wasn’t made. Look it over, and try again.",
+      kind: :warning,
+      duration: 10s,
+    )
+  }
+
   interview.clear_draft()
+  is_accepted
 }
 
 // After another tab has saved, an undo or an opened mark could erase its work.

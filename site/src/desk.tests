@@ -136,3 +136,71 @@ test "a damaged save is warned of on its own road alone, and is set aside at the
   expect not tab.is_visible(warning) and lane(tab, "way") == ["Track 0–50 m"]
   expect tab.stored(:local, "{saved_key(which)}.unread") == damaged
 }
+
+// A tab that's frozen, or in the back/forward cache, isn't told of what another tab saves.
+fn open_behind(which: Sheet) -> BrowserTab {
+  tab = open_sheet(which)
+  mark(tab, "Track", 0, 300)
+  mark(tab, "Road", 300, 800)
+  mark(tab, "Street", 0, 100)
+  tab.click("Undo")
+  text = tab.stored(:local, saved_key(which)) else ""
+  newer = text.replace(`"way":"road"`, `"way":"path"`)
+  tab.store(:local, saved_key(which), newer, is_heard: false)
+  expect lane(tab, "way") == ["Track 0–300 m", "Road 300–800 m"]
+  tab
+}
+
+type Attempt = mark | remove | correct | undo | redo
+
+test "a tab that missed another's change catches up, and doesn't save over it" {
+  set_time_limit(120s)
+  tab = open_behind(each(Sheet.practice, Sheet.own))
+  match each(Attempt.mark, Attempt.remove, Attempt.correct, Attempt.undo, Attempt.redo) {
+    :mark => mark(tab, "Street", 0, 50)
+    :remove => {
+      tab.click("Road, 300–800 m")
+      tab.click("Remove")
+    }
+    :correct => {
+      tab.click("Your labels")
+      tab.click("Correct stretch 1")
+      tab.type("What kind of way is it?", "Street")
+      tab.click("Save correction")
+    }
+    :undo => tab.click("Undo")
+    :redo => tab.click("Redo")
+  }
+
+  expect lane(tab, "way") == ["Track 0–300 m", "Path 300–800 m"]
+  expect tab.is_disabled("Undo") and tab.is_disabled("Redo")
+  expect tab.count(css(".toast")) == 1
+  expect tab.has_text(css(".toast"), "Another tab had changed this road")
+  tab.click("1. Kind")
+  mark(tab, "Street", 0, 50)
+  tab.reload()
+  expect lane(tab, "way") == ["Street 0–50 m", "Track 50–300 m", "Path 300–800 m"]
+}
+
+test "while storage is full she's told, and her answers are saved once there's room" {
+  tab = open_sheet(each(Sheet.practice, Sheet.own))
+  mark(tab, "Road", 0, 300)
+  tab.set_storage_full(true)
+  mark(tab, "Track", 300, 400)
+  mark(tab, "Path", 400, 500)
+  expect tab.has_text(css("body"), "Your changes couldn't be saved on this device.")
+  tab.set_storage_full(false)
+  mark(tab, "Road", 500, 600)
+  tab.reload()
+  expect lane(tab, "way") == ["Road 0–300 m", "Track 300–400 m", "Path 400–500 m", "Road 500–600 m"]
+}
+
+test "a save that's damaged while the page is open doesn't cost her the road that's shown" {
+  which = each(Sheet.practice, Sheet.own)
+  tab = open_sheet(which)
+  mark(tab, "Road", 0, 300)
+  tab.store(:local, saved_key(which), "\{", is_heard: each(true, false))
+  mark(tab, "Track", 300, 400)
+  tab.reload()
+  expect lane(tab, "way") == ["Road 0–300 m", "Track 300–400 m"]
+}

@@ -51,15 +51,16 @@ pub fn choose(answer: Answer) { @entry.choice = answer }
 
 pub fn set_span(from: Int?, to: Int?) { @entry = Draft { ..@entry, from, to } }
 
-// Returns false if the answer isn't ready to be marked.
+// Returns false if the answer wasn't marked.
 pub fn submit() -> Bool {
   @has_tried = true
   mark = @entry.mark(desk.length) catch _ { return false }
-  match @entry.replaces {
+  is_marked = match @entry.replaces {
     some(before) => desk.change(road => road.survey.revise(before, mark))
     none => desk.change(road => road.survey.add(mark))
   }
 
+  if not is_marked { return false }
   @entry = Draft(desk.current.survey, mark.value.topic(), reached: mark.to)
   true
 }

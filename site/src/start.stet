@@ -21,8 +21,7 @@ action show_finished() {
     if not await dialog.confirm("Replace your practice answers?", accept: "Replace them") { return }
   }
 
-  desk.change(it => it.survey = practice.solution())
-  interview.go_to(:labels)
+  if desk.change(it => it.survey = practice.solution()) { interview.go_to(:labels) }
 }
 
 view Introduction() {
@@ -45,8 +44,7 @@ view Introduction() {
 
 fn set_length(length: Length) {
   loses_answers = desk.current.survey.has_answers_past(length)
-  desk.change(it => it.survey.resize(length))
-  if loses_answers {
+  if desk.change(it => it.survey.resize(length)) and loses_answers {
     toasts.show(
       "Your answers past {meters(length)} were dropped. Undo brings them back.",
       kind: :warning,
