@@ -12,6 +12,12 @@ import ./strip { Strip }
 import ./toolbar { Toolbar }
 import ./wording
 
+// No control, even one that's added later, starts a road over without asking.
+claim before desk.start_over() { dialog.confirm returned true }
+
+// Nothing goes around the desk, which keeps the undo and looks out for other tabs' work.
+claim never uses Storage.set except [desk.change, desk.step_back, desk.step_forward, desk.turn_to]
+
 type Shortcut = undo | redo
 
 const commands = [
