@@ -1,0 +1,168 @@
+// A whole session on her own road, beside a plain model that keeps four words for each meter. The
+// proofs stop at the rules, so this is what checks that the page hands them the right things and
+// shows what they give. The model is written from README.md, and shares no code with the page.
+import random { Rng }
+import test_tabs { BrowserTab, css }
+import ./steps { fill_in, lane, mark, open_at, stretches }
+
+table Topic | step: Str    | question: Str              | blank: Str {
+  way       | "1. Kind"    | "What kind of way is it?"  | "Can’t tell"
+  sight     | "2. Hidden"  | "Does it vanish anywhere?" | "In plain view"
+  surface   | "3. Surface" | "What is the surface?"     | "Can’t tell"
+  water     | "4. Water"   | "Does it cross any water?" | "No water"
+}
+
+table choices(topic: Topic) -> List<Text> {
+  :way     => ["Road", "Street", "Track", "Path", "Can’t tell"]
+  :sight   => ["Trees", "Cloud", "Shadow", "In plain view"]
+  :surface => ["Paved", "Unpaved", "Can’t tell"]
+  :water   => ["Bridge", "Ford", "Culvert", "Guess", "No water"]
+}
+
+// The answer to each question, in the order that they're asked.
+type Meter = List<Text>
+
+data Part { from: Int, to: Int, text: Text }
+
+fn Part.extent(self) -> Text { "{@from}–{@to} m" }
+
+fn blank_meter() -> Meter { Topic.all.map(topic => "{topic.blank}") }
+
+fn parts(texts: [Text]) -> List<Part> {
+  var found = List<Part>()
+  for at, text in texts {
+    if at > 0 and texts[at - 1] == text {
+      found[found.size - 1].to = at + 1
+    } else {
+      found.push(Part { from: at, to: at + 1, text })
+    }
+  }
+
+  found
+}
+
+fn labels(meter: Meter) -> Text {
+  [way, sight, surface, water] = meter[..] else panic("there are four questions")
+  var text: Text = match way {
+    "Road" => "highway=unclassified"
+    "Street" => "highway=residential"
+    "Track" => "highway=track"
+    "Path" => "highway=path"
+    else => "highway=road"
+  }
+
+  if sight != "In plain view" {
+    if water == "No water" { return "{text}\nfixme=not visible, line is a guess" }
+    return "{text}\nfixme=not visible, line and water crossing are guesses"
+  }
+
+  if surface == "Paved" { text += "\nsurface=paved" }
+  if surface == "Unpaved" { text += "\nsurface=unpaved" }
+  if water == "Bridge" { text += "\nbridge=yes\nlayer=1" }
+  if water == "Ford" { text += "\nford=yes" }
+  if water == "Guess" { text += "\nfixme=water crossing, type unknown" }
+  text
+}
+
+fn marks(road: [Meter], topic: Topic) -> List<Part> {
+  parts(road.map(meter => meter[Int(topic)])).filter(part => part.text != topic.blank)
+}
+
+fn paint(edit road: List<Meter>, topic: Topic, part: Part) {
+  for at in part.from..part.to { road[at][Int(topic)] = part.text }
+}
+
+fn any_part(edit rng: Rng, topic: Topic, length: Int) -> Part {
+  from = rng.below(length)
+  text = rng.choice(choices(topic)) else panic("every question has answers")
+  Part { from, to: from + 1 + rng.below(length - from), text }
+}
+
+type Change = add | move | remove | correct | resize
+
+// Makes one change, both on the page and in the model.
+fn make(change: Change, tab: BrowserTab, edit road: List<Meter>, edit rng: Rng) {
+  topic = Topic.all[rng.below(4)]
+  part = any_part(edit rng, topic, road.size)
+  match change {
+    :add => {
+      tab.click(topic.step)
+      mark(tab, part.text, part.from, part.to)
+      paint(edit road, topic, part)
+    }
+    :move | :remove => if rng.choice(marks(road, topic)) is some(opened) {
+      tab.click("{opened.text}, {opened.extent()}")
+      paint(edit road, topic, Part { ..opened, text: topic.blank })
+      if change == :remove {
+        tab.click("Remove")
+      } else {
+        fill_in(tab, part.text, part.from, part.to)
+        tab.click("Save change")
+        paint(edit road, topic, part)
+      }
+    }
+    :correct => {
+      listed = parts(road.map(labels))
+      (index, before) = (rng.below(listed.size), copy road)
+      tab.click("Your labels")
+      tab.click("Correct stretch {index + 1}")
+      for asked in rng.sample(Topic.all, 2) {
+        text = any_part(edit rng, asked, road.size).text
+        tab.type(asked.question, text)
+        paint(edit road, asked, Part { ..listed[index], text })
+      }
+
+      tab.click(if road == before { "Cancel" } else { "Save correction" })
+    }
+    :resize => {
+      length = 6 + rng.below(10)
+      tab.click("The road")
+      tab.type("Length in meters", "{length}")
+      tab.press("tab")
+      road = List.filled_by(length, at => road.get(at) else blank_meter())
+    }
+  }
+}
+
+fn expect_shown(tab: BrowserTab, road: [Meter]) {
+  for topic in Topic.all {
+    expect lane(tab, topic.name) == marks(road, topic).map(part => "{part.text} {part.extent()}")
+  }
+
+  listed = parts(road.map(labels))
+  tab.click("Your labels")
+  expect stretches(tab) == listed.map(part => "{part.extent()} {part.text.replace("\n", " ")}")
+  guesses = listed.filter(part => part.text.contains("fixme") or part.text.contains("highway=road"))
+  expect tab.texts(css(".stretch.guessed h3")) == guesses.map(part => part.extent())
+  expect tab.count(css(".piece.guessed")) == guesses.size
+
+  var whole: Text = "Labels for Unnamed road. Distances are from the start, going toward the end."
+  for i, part in listed { whole += "\n\nStretch {i + 1}: {part.extent()}\n{part.text}" }
+  tab.click("Copy all stretches")
+  expect tab.copied() == whole
+}
+
+// A session takes about ten seconds, so only a few are tried. Widen the range to search further.
+test "the page agrees with a plain list of meters" with test_tabs {
+  set_time_limit(120s)
+  tab = open_at("My road")
+  tab.type("Length in meters", "12")
+  tab.press("tab")
+  var rng = random.new(each(0..4)), road = List.filled(12, blank_meter())
+  for _ in 0..8 { make(:add, tab, edit road, edit rng) }
+  var changes: List<Change> = Change.all + [:move, :move, :remove, :correct]
+  rng.shuffle(edit changes)
+  for change in changes {
+    before = copy road
+    make(change, tab, edit road, edit rng)
+    expect_shown(tab, road)
+    if road != before and rng.chance(0.3) {
+      tab.click("Undo")
+      expect_shown(tab, before)
+      tab.click("Redo")
+    }
+  }
+
+  tab.reload()
+  expect_shown(tab, road)
+}
