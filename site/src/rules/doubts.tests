@@ -40,3 +40,10 @@ test "whatever the labels leave unknown is asked about, and only there" (strokes
     expect (labels.has(:guessed_crossing) or labels.has(:guessed_both)) == asked.has(:crossing)
   }
 }
+
+test "no part of the road is asked the same question twice" (strokes: List<Stroke>) {
+  all_asked = questions(drawn_survey(strokes))
+  for i, later in all_asked {
+    expect all_asked[..i].all(earlier => earlier.value != later.value or earlier.to < later.from)
+  }
+}

@@ -1,4 +1,4 @@
-import ./helpers { mark, survey_of }
+import ./helpers { Stroke, drawn_survey, mark, survey_of }
 
 fn mill_lane() -> Road {
   survey = survey_of(1500, [
@@ -37,4 +37,50 @@ test "the line is split between stretches, and never at its ends" {
   expect road.splitting_advice() == "Split your line at 20 m."
   road.survey.add(mark(50, 60, :water(:ford)))
   expect road.splitting_advice() == "Split your line at 20 m, 50 m and 60 m."
+}
+
+test "a road reads back as it was saved" (
+  name: Text,
+  start: Text,
+  end: Text,
+  strokes: List<Stroke>,
+) {
+  road = Road { name, start, end, survey: drawn_survey(strokes) }
+  expect json.try_decode<Road>(json.encode(road)) == road
+}
+
+// A saved road, written out by hand. Each part has where it starts and stops, and its kind.
+fn saved(length: Int, parts: [(Int, Int, Str)]) -> Road? {
+  runs = parts.map(((from, to, way)) => {
+    seen = `{"way":"` + way + `","sight":"trees","surface":"paved","water":"ford"}`
+    "\{\"from\":{from},\"to\":{to},\"value\":{seen}}"
+  })
+
+  json.try_decode<Road>(
+    "\{\"survey\":\{\"seen\":\{\"all\":[{runs.join(",")}],\"length\":{length}}}}"
+  )
+}
+
+test "a saved road is used only if its parts cover it exactly, and are joined" {
+  expect saved(100, [(0, 40, "road"), (40, 100, "track")])?.survey == survey_of(100, [
+    mark(0, 40, :way(:road)), mark(40, 100, :way(:track)), mark(0, 100, :sight(:trees)),
+    mark(0, 100, :surface(:paved)), mark(0, 100, :water(:ford)),
+  ])
+  expect saved(100, [(0, 40, "road"), (41, 100, "track")]) is none
+  expect saved(100, [(0, 40, "road"), (39, 100, "track")]) is none
+  expect saved(100, [(1, 40, "road"), (40, 100, "track")]) is none
+  expect saved(100, [(0, 40, "road"), (40, 99, "track")]) is none
+  expect saved(100, [(0, 40, "road"), (40, 101, "track")]) is none
+  expect saved(100, [(40, 100, "track"), (0, 40, "road")]) is none
+  expect saved(100, [(0, 40, "road"), (40, 40, "path"), (40, 100, "track")]) is none
+  expect saved(100, [(0, 40, "road"), (40, 100, "road")]) is none
+  expect saved(100, [(0, 40, "road"), (40, 100, "canal")]) is none
+  expect saved(100, []) is none
+}
+
+test "a saved road is from 1 m to 100 km long" {
+  expect saved(0, []) is none
+  expect saved(1, [(0, 1, "road")]) is not none
+  expect saved(100_000, [(0, 100_000, "road")]) is not none
+  expect saved(100_001, [(0, 100_001, "road")]) is none
 }
