@@ -41,8 +41,31 @@ test "the finished example has a bridge, a ford and a guess" {
 test "the finished example doesn't replace her answers without asking" {
   tab = open_at("1. Kind")
   mark(tab, "Path", 0, 100)
+  if each(false, true) { tab.reload() }
   tab.click("The road")
   tab.click("See it finished")
   tab.click("Cancel")
   expect lane(tab, "way") == ["Path 0–100 m"]
+  tab.click("See it finished")
+  tab.click("Replace them")
+  expect lane(tab, "way") == ["Road 0–360 m", "Track 360–800 m"]
+}
+
+test "each hint describes the part that it points at" {
+  (step, wrong, from, to, advice) = each(
+    ("1. Kind", "Path", 0, 360, "0–360 m. All of that part is wide and even"),
+    ("1. Kind", "Path", 360, 800, "360–800 m. All of that part is two ruts"),
+    ("2. Hidden", "Cloud", 0, 100, "0–580 m. You can follow the way"),
+    ("2. Hidden", "Cloud", 580, 740, "580–740 m. The ruts go under a canopy"),
+    ("3. Surface", "Unpaved", 0, 260, "0–260 m. It’s an even gray"),
+    ("3. Surface", "Paved", 260, 580, "260–580 m. It’s the color of the soil"),
+    ("4. Water", "Ford", 140, 170, "140–170 m. There’s a straight deck"),
+    ("4. Water", "Ford", 300, 320, "170–460 m. No stream meets the road"),
+    ("4. Water", "Bridge", 650, 670, "650–670 m. A stream goes into the trees"),
+  )
+  tab = open_at("See it finished")
+  tab.click(step)
+  mark(tab, wrong, from, to)
+  tab.click("Check my answers")
+  expect tab.has_text(css(".coach"), "Look again at {advice}")
 }

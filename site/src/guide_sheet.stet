@@ -39,7 +39,7 @@ view Entry(answer: Answer) {
       <p>
         <strong>{wording.name(answer)}</strong>" "<span class="muted">{wording.clue(answer)}</span>
       </p>
-      for label in labels { <code>{label.text()}</code> }
+      for label in labels { <code>{label.text()}</code>" " }
       if labels.is_empty() { <small>"Adds no label to the road."</small> }
     </div>
   </li>

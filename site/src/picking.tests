@@ -68,3 +68,12 @@ test "a drag that nearly meets an earlier mark leaves no sliver" {
   tab.pointer_up()
   expect span(tab) == "358 to 800"
 }
+
+test "a second finger doesn't move the drag" {
+  tab = open_at("1. Kind")
+  tab.finger_down(area(), pixel(tab, 100), 50.0)
+  tab.finger_move(area(), pixel(tab, 300), 50.0)
+  tab.finger_down(area(), pixel(tab, 500), 50.0, finger: 2)
+  tab.finger_move(area(), pixel(tab, 600), 50.0, finger: 2)
+  expect span(tab) == "100 to 300"
+}

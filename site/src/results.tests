@@ -66,3 +66,13 @@ test "a stretch of unknown kind or with a guessed crossing isn't shown as seen" 
   expect tab.texts(css(".piece.guessed")) == ["1", "3"]
   expect tab.texts(css(".stretch.guessed h3")) == ["0–200 m", "400–420 m"]
 }
+
+test "whatever hides a part, the strip and the labels agree that it has no surface" {
+  tab = open_at("3. Surface")
+  mark(tab, "Paved", 0, 800)
+  tab.click("2. Hidden")
+  mark(tab, each("Trees", "Cloud", "Shadow"), 0, 800)
+  tab.click("Your labels")
+  expect tab.texts(css(".lane-surface .unseen")) == ["Hidden, so no surface"]
+  expect stretches(tab) == ["0–800 m highway=road fixme=not visible, line is a guess"]
+}

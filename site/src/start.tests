@@ -77,3 +77,20 @@ test "starting over asks first" {
   tab.click("Clear this road")
   expect lane(tab, "way").is_empty() and tab.is_visible("Start labeling")
 }
+
+test "starting her own road over leaves the practice road, and can be undone" {
+  tab = open_at("1. Kind")
+  mark(tab, "Road", 0, 300)
+  tab.click("My road")
+  tab.type("Landmark at the start", "the clinic")
+  tab.click("1. Kind")
+  mark(tab, "Path", 0, 100)
+  tab.click("Start over")
+  tab.click("Clear this road")
+  expect tab.texts(css(".ends span")) == ["0 m the start", "the end 1,000 m"]
+  expect lane(tab, "way").is_empty() and tab.is_disabled("Start over")
+  tab.click("Undo")
+  expect lane(tab, "way") == ["Path 0–100 m"] and tab.value("Landmark at the start") == "the clinic"
+  tab.click("Practice road")
+  expect lane(tab, "way") == ["Road 0–300 m"]
+}
