@@ -30,16 +30,27 @@ The brief names "the project's sample labeling guide", but none came with it. So
 
 ## Its rules
 
-The claims are in site/src/rules, and `stet prove` proves them for every road and every set of answers.
+`stet prove` proves the claims in site/src/rules for every road and every set of answers.
 
 | Rule | Proved | Only tested |
 |-|-|-|
-| The stretches cover the road exactly. | They run from 0 to its length, none is empty, and every meter is in exactly one. | A saved road with a gap is turned down. |
-| Neighbors with identical labels are joined. | No two neighbors have the same list of labels, and a stretch has the guide's labels for each of its meters. | Neighbors never have the same labels in another order. |
-| A stretch she couldn't see never gets a surface label. | A stretch with even one meter marked hidden has no surface, bridge or ford label. Where it's visible, she gets just the surface, bridge or ford that she reported. A `fixme` goes on just the hidden parts and the guessed crossings. | Which `highway` label each kind gets, and how the labels are spelled. |
-| Correcting one stretch leaves her other answers intact. | Marking an answer sets that one question on those meters, and changes nothing else. Correcting a stretch, or moving or removing a mark, changes no meter outside it. | That a correction, a move or a removal does what she asked inside it, and that the page passes the right distances. |
+| The stretches cover the road exactly. | They run from 0 to its length, none is empty, and every meter is in exactly one. | The distances that are listed, drawn and copied. |
+| Neighbors with identical labels are joined. | No two neighbors have the same labels, in any order, and a stretch has the guide's labels for each of its meters. | The advice on where to split her line. |
+| A stretch she couldn't see never gets a surface label. | A stretch with even one meter marked hidden has no surface, bridge or ford label. Marking, moving, removing or correcting a kind, a surface or a crossing never changes what's hidden. | The hidden parts that the strip draws. |
+| Each stretch gets the right labels. | It gets its kind's `highway` label, and where it's visible, just the surface, bridge or ford that she reported. Every bridge, and nothing else, gets a `layer`. Just the hidden parts and the guessed crossings get a `fixme`, and it's the one for that case. No key is given twice. | How the labels are spelled, and the text that's copied. |
+| A guess isn't passed off as seen. | A stretch counts as a guess just if it's hidden, of unknown kind or has a guessed crossing. | That the strip and the list show it as one. |
+| Correcting one stretch leaves her other answers intact. | Marking, moving, removing and correcting each set just the questions that she changed, on just those meters. A moved or removed mark leaves its own question blank. A new length keeps every answer that's still on the road. | That the page passes on the mark, the stretch and the answers that she picked. |
+| What she's given to change is what she said. | A lane's marks match her answers and leave none out. A correction begins with the stretch's answer, or with none just if that varies. A part that's offered for marking has no answer to that question yet. | That a part is offered at all, and how all of these are drawn. |
+| Whatever is in doubt is asked about. | Each unknown kind or surface, hidden part and water crossing has its question, in the road's order. No question covers a meter that it doesn't apply to. | Their wording, and that each is asked just once. |
 
-All the rest is only tested: the questions for someone local, the copied text, the practice coach, dragging, saving, undo, and what the page draws. Run `stet test`.
+Two claims in site/src/app.stet cover every control, and rest on Stet's experimental model of a page. **Start over** only ever follows a yes in a dialog, and only the desk writes to storage.
+
+**Checked as the page runs:**
+
+- A saved road is used only if its parts cover it exactly and it's from 1 m to 100 km long. Otherwise she's warned, and the next change sets the damaged text aside.
+- A change, an undo or a redo is saved only if the saved road is still the one that's shown. If this tab had missed another's change, it catches up, changes nothing and tells her. A browser has no lock on its storage, so one of two saves within a few milliseconds can still be lost.
+
+All the rest is only tested: the practice coach, dragging, saving, undo, and what the page draws. site/src/model.tests plays whole sessions beside a plain list of meters, to check the page between the proofs. Run `stet test`.
 
 ## The code
 
