@@ -1,5 +1,5 @@
 import test_tabs { css }
-import ./steps { lane, open_answered, stretches }
+import ./steps { lane, mark, open_answered, open_at, stretches }
 
 with test_tabs
 
@@ -45,4 +45,12 @@ test "a correction that's abandoned changes nothing, and isn't carried to the ne
   expect stretches(tab) == before
   tab.click("Correct stretch 2")
   expect tab.value("What kind of way is it?") == "Track" and tab.is_disabled("Save correction")
+}
+
+test "she's told when another tab's change closes her correction" {
+  tab = open_at("Your labels")
+  tab.click("Correct stretch 1")
+  tab.type("What kind of way is it?", "Path")
+  mark(open_at("4. Water"), "Ford", 460, 480)
+  expect tab.has_text(css("body"), "your correction of 0–800 m wasn’t saved")
 }

@@ -88,3 +88,18 @@ test "a double click doesn't skip the question about what's hidden" {
   tab.double_click("Go on")
   expect tab.is_visible("Does it vanish anywhere?")
 }
+
+test "going on by a tab doesn't drop her hidden part without a word" {
+  tab = open_at("2. Hidden")
+  fill_in(tab, "Trees", 580, 740)
+  tab.click("3. Surface")
+  expect tab.has_text(css("body"), "Trees, 580–740 m wasn’t marked.")
+}
+
+test "going on doesn't drop a part that she picked, but gave no answer for, without a word" {
+  tab = open_at("2. Hidden")
+  tab.type("Starts at", "580")
+  tab.type("Stops at", "740")
+  tab.click("Go on")
+  expect tab.has_text(css("body"), "580–740 m wasn’t marked.")
+}
