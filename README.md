@@ -27,6 +27,7 @@ The brief names "the project's sample labeling guide", but none came with it. So
 - A visible culvert adds no label to the road, and so doesn't split it. It does raise a question.
 - Distances are whole meters, and a road is at most 100 km. A new length moves the far end and doesn't rescale her answers.
 - A new answer replaces earlier answers to the same question where they overlap.
+- An answer counts only once it's marked. If she moves on from one that she has filled in, she's told that it wasn't marked.
 
 ## Its rules
 

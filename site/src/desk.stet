@@ -3,8 +3,8 @@
 import json { Json }
 import storage
 import extra/undo { History }
-import widgets/toasts
 import ./interview
+import ./losses { warn }
 import ./rules/guide
 import ./rules/practice
 import ./rules/road { Road }
@@ -68,6 +68,7 @@ pub fn turn_to(next: Sheet) {
 }
 
 pub fn start_over() {
+  interview.dismiss_draft()
   blank = @sheet.blank_road()
   if change(it => it = blank) { interview.go_to(:start) }
 }
@@ -102,10 +103,8 @@ fn save(changed: Road) -> ignorable Bool {
 
   if not is_accepted {
     forget_past(@sheet)
-    toasts.show(
-      "Another tab had changed this road, so your change wasn’t made. Look it over, and try again.",
-      kind: :warning,
-      duration: 10s,
+    warn(
+      "Another tab had changed this road, so your change wasn’t made. Look it over, and try again."
     )
   }
 

@@ -1,8 +1,11 @@
 // Which question she's at, and the answer that she's filling in.
 import ./desk
+import ./losses { warn }
 import ./rules/answers { Answer, Topic }
 import ./rules/draft { Draft, Problem, Span }
+import ./rules/road { span_text }
 import ./rules/survey { Mark }
+import ./wording
 
 pub type Step = start | ask(Topic) | labels
 
@@ -12,6 +15,9 @@ pub const steps: List<Step> = [
 
 pub var step = Step.start
 pub var entry = Draft {}
+
+// The entry as it was given to her. If the two differ, she has done work that isn't marked yet.
+var given = Draft {}
 
 // A problem isn't pointed out until she has tried to mark the answer.
 var has_tried = false
@@ -36,14 +42,34 @@ pub fn go_on() {
   Window.focus("step-heading")
 }
 
-pub fn clear_draft() {
-  @entry = if @step is :ask(topic) { Draft(desk.current.survey, topic) } else { Draft {} }
+fn describe(filled: Draft) -> Text {
+  what: Text = filled.choice.map(wording.name) else "The part that you picked"
+  (some(from), some(to)) = (filled.from, filled.to) else return what
+  "{what}, {span_text(from, to)}"
+}
+
+// Every new entry begins here. If a hidden part were dropped unnoticed, it could get a surface.
+fn begin(next: Draft) {
+  if @entry != @given { warn("{describe(@entry)} wasn’t marked.") }
+
+  @entry = next
+  @given = next
   @has_tried = false
+}
+
+pub fn clear_draft() {
+  begin(if @step is :ask(topic) { Draft(desk.current.survey, topic) } else { Draft {} })
+}
+
+// Clears the entry with no warning, for when she herself has finished with it.
+pub fn dismiss_draft() {
+  @entry = @given
+  clear_draft()
 }
 
 pub fn reopen(mark: Mark) {
   @step = :ask(mark.value.topic())
-  @entry = Draft { choice: mark.value, from: mark.from, to: mark.to, replaces: mark }
+  begin(Draft { choice: mark.value, from: mark.from, to: mark.to, replaces: mark })
   Window.focus("step-heading")
 }
 
@@ -55,14 +81,21 @@ pub fn set_span(from: Int?, to: Int?) { @entry = Draft { ..@entry, from, to } }
 pub fn submit() -> Bool {
   @has_tried = true
   mark = @entry.mark(desk.length) catch _ { return false }
-  is_marked = match @entry.replaces {
+  replaces = @entry.replaces
+  dismiss_draft()
+  is_marked = match replaces {
     some(before) => desk.change(road => road.survey.revise(before, mark))
     none => desk.change(road => road.survey.add(mark))
   }
 
   if not is_marked { return false }
-  @entry = Draft(desk.current.survey, mark.value.topic(), reached: mark.to)
+  begin(Draft(desk.current.survey, mark.value.topic(), reached: mark.to))
   true
+}
+
+pub fn remove(mark: Mark) {
+  dismiss_draft()
+  desk.change(road => road.survey.remove(mark))
 }
 
 // These are here because only a var's own file can tie a field to it.

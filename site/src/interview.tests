@@ -1,4 +1,4 @@
-import test_tabs { BrowserTab, css }
+import test_tabs { BrowserTab, css, wait }
 import ./steps { fill_in, lane, mark, open_at, span }
 
 with test_tabs
@@ -47,7 +47,12 @@ test "nor does a key, or another tab" {
   match each(0..3) {
     0 => tab.press_in("Mark it", "ctrl+z")
     1 => tab.press_in("2. Hidden", "right")
-    else => mark(open_at("1. Kind"), "Road", 0, 300)
+    else => {
+      tab.hide()
+      mark(open_at("1. Kind"), "Road", 0, 300)
+      wait(1m)
+      tab.show()
+    }
   }
 
   expect_accounted_for(tab)

@@ -47,8 +47,8 @@ view Choice(answer: Answer) {
 view MarkButtons() {
   if interview.entry.replaces is some(mark) {
     <button class="primary">"Save change"</button>
-    <button type="button" on.click={desk.change(road => road.survey.remove(mark))}>"Remove"</button>
-    <button type="button" class="ghost" on.click={interview.clear_draft()}>"Cancel"</button>
+    <button type="button" on.click={interview.remove(mark)}>"Remove"</button>
+    <button type="button" class="ghost" on.click={interview.dismiss_draft()}>"Cancel"</button>
   } else {
     <button class="primary">"Mark it"</button>
   }

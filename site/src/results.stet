@@ -3,6 +3,7 @@ import icons { Icon }
 import extra/viewer_parts { CopyButton, Themed }
 import ./correction { Correction }
 import ./desk
+import ./losses { warn }
 import ./rules/doubts
 import ./rules/guide { Stretch }
 import ./rules/road { labels_text, meters, span_text }
@@ -23,6 +24,9 @@ view Stretches() {
   task close_correction {
     restart on desk.current
 
+    stretch = @correcting else return
+    span = span_text(stretch.from, stretch.to)
+    warn("This road has changed, so your correction of {span} wasn’t saved.")
     @correcting = none
   }
 

@@ -1,9 +1,9 @@
 // The first step, which introduces the practice road or asks about her own.
 import icons { Icon }
 import widgets/dialog
-import widgets/toasts
 import ./desk
 import ./interview
+import ./losses { warn }
 import ./rules/practice
 import ./rules/road { Length, meters }
 
@@ -45,11 +45,7 @@ view Introduction() {
 fn set_length(length: Length) {
   loses_answers = desk.current.survey.has_answers_past(length)
   if desk.change(it => it.survey.resize(length)) and loses_answers {
-    toasts.show(
-      "Your answers past {meters(length)} were dropped. Undo brings them back.",
-      kind: :warning,
-      duration: 10s,
-    )
+    warn("Your answers past {meters(length)} were dropped. Undo brings them back.")
   }
 }
 
