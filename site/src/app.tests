@@ -33,7 +33,7 @@ test "the longest road, with two hundred stretches, loads and takes a mark" {
   }
 
   tab = open_at("My road")
-  tab.store(:local, "own-road", json.encode(Road { survey: long }))
+  tab.store(:unsent, "own-road", json.encode(Road { survey: long }))
   tab.reload()
   tab.click("1. Kind")
   mark(tab, "Track", 99_999, 100_000)

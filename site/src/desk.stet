@@ -27,14 +27,20 @@ fn Sheet.blank_road(self) -> Road {
 // Each tab has its own choice, so that the practice road can stay open beside her own.
 live chosen = storage.slot("sheet", Sheet.practice, area: :tab)
 
+// Earlier versions of the page saved a road here. It's only read, until her next change to it.
+live earlier_practice = storage.slot("practice-road", Sheet.practice.blank_road())
+live earlier_own = storage.slot("own-road", Sheet.own.blank_road())
+
+// In any area but :unsent, a power cut can take the last minute of her work.
 live practice_slot = storage.slot(
   "practice-road",
-  Sheet.practice.blank_road(),
+  @earlier_practice.value,
+  area: :unsent,
   on.outside_change: forget_past(:practice),
 )
 
 live own_slot =
-  storage.slot("own-road", Sheet.own.blank_road(), on.outside_change: forget_past(:own))
+  storage.slot("own-road", @earlier_own.value, area: :unsent, on.outside_change: forget_past(:own))
 
 var histories = Sheet.all.map(_ => History<Road>.new())
 
@@ -42,9 +48,9 @@ pub live sheet = @chosen.value
 pub live current = if @sheet == :own { @own_slot.value } else { @practice_slot.value }
 
 pub live was_unreadable = if @sheet == :own {
-  @own_slot.is_unreadable
+  @own_slot.is_unreadable or (@own_slot.found is none and @earlier_own.is_unreadable)
 } else {
-  @practice_slot.is_unreadable
+  @practice_slot.is_unreadable or (@practice_slot.found is none and @earlier_practice.is_unreadable)
 }
 
 pub live is_blank = @current == @sheet.blank_road()

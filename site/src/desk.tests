@@ -107,9 +107,9 @@ test "a correction is closed when another tab changes the road" {
 
 test "a saved road with a gap in it isn't used" {
   tab = open_answered()
-  text = tab.stored(:local, "practice-road") else ""
+  text = tab.stored(:unsent, "practice-road") else ""
   expect text.contains(`"from":300`)
-  tab.store(:local, "practice-road", text.replace(`"from":300`, `"from":310`))
+  tab.store(:unsent, "practice-road", text.replace(`"from":300`, `"from":310`))
   expect stretches(tab)[1] == "300–460 m highway=track surface=unpaved"
   tab.reload()
   tab.click("Your labels")
@@ -124,8 +124,8 @@ test "a damaged save is warned of on its own road alone, and is set aside at the
   tab.click(which.title)
   tab.click("1. Kind")
   mark(tab, "Road", 0, 300)
-  damaged = (tab.stored(:local, saved_key(which)) else "").replace(`"from":300`, `"from":290`)
-  tab.store(:local, saved_key(which), damaged)
+  damaged = (tab.stored(:unsent, saved_key(which)) else "").replace(`"from":300`, `"from":290`)
+  tab.store(:unsent, saved_key(which), damaged)
   tab.reload()
   expect tab.is_visible(warning) and lane(tab, "way").is_empty()
   tab.click(other_than(which).title)
@@ -134,7 +134,7 @@ test "a damaged save is warned of on its own road alone, and is set aside at the
   tab.click("1. Kind")
   mark(tab, "Track", 0, 50)
   expect not tab.is_visible(warning) and lane(tab, "way") == ["Track 0–50 m"]
-  expect tab.stored(:local, "{saved_key(which)}.unread") == damaged
+  expect tab.stored(:unsent, "{saved_key(which)}.unread") == damaged
 }
 
 // A tab that's frozen, or in the back/forward cache, isn't told of what another tab saves.
@@ -144,9 +144,9 @@ fn open_behind(which: Sheet) -> BrowserTab {
   mark(tab, "Road", 300, 800)
   mark(tab, "Street", 0, 100)
   tab.click("Undo")
-  text = tab.stored(:local, saved_key(which)) else ""
+  text = tab.stored(:unsent, saved_key(which)) else ""
   newer = text.replace(`"way":"road"`, `"way":"path"`)
-  tab.store(:local, saved_key(which), newer, is_heard: false)
+  tab.store(:unsent, saved_key(which), newer, is_heard: false)
   expect lane(tab, "way") == ["Track 0–300 m", "Road 300–800 m"]
   tab
 }
@@ -199,8 +199,38 @@ test "a save that's damaged while the page is open doesn't cost her the road tha
   which = each(Sheet.practice, Sheet.own)
   tab = open_sheet(which)
   mark(tab, "Road", 0, 300)
-  tab.store(:local, saved_key(which), "\{", is_heard: each(true, false))
+  tab.store(:unsent, saved_key(which), "\{", is_heard: each(true, false))
   mark(tab, "Track", 300, 400)
   tab.reload()
   expect lane(tab, "way") == ["Road 0–300 m", "Track 300–400 m"]
+}
+
+// Opens the page in a browser where an earlier version of it had saved this text.
+fn open_after_upgrade(which: Sheet, saved: Str) -> BrowserTab {
+  tab = open_sheet(which)
+  tab.store(:local, saved_key(which), saved)
+  tab.reload()
+  tab.click("1. Kind")
+  tab
+}
+
+test "a road that an earlier version saved is carried on, and doesn't come back once cleared" {
+  which = each(Sheet.practice, Sheet.own)
+  seen = `{"all":[{"from":0,"to":800,"value":{"way":"track"}}],"length":800}`
+  tab = open_after_upgrade(which, `{"survey":{"seen":` + seen + "}}")
+  mark(tab, "Road", 0, 300)
+  tab.reload()
+  expect lane(tab, "way") == ["Road 0–300 m", "Track 300–800 m"]
+  tab.click("Start over")
+  tab.click("Clear this road")
+  tab.reload()
+  expect lane(tab, "way").is_empty()
+}
+
+test "an earlier version's damaged save is warned of until the next change, and is left alone" {
+  which = each(Sheet.practice, Sheet.own)
+  tab = open_after_upgrade(which, "\{")
+  expect tab.is_visible(warning)
+  mark(tab, "Road", 0, 300)
+  expect not tab.is_visible(warning) and tab.stored(:local, saved_key(which)) == "\{"
 }
