@@ -94,3 +94,10 @@ test "starting her own road over leaves the practice road, and can be undone" {
   tab.click("Practice road")
   expect lane(tab, "way") == ["Road 0–300 m"]
 }
+
+test "a length that's turned down isn't dropped without a word when she goes on by a tab" {
+  tab = open_at("My road")
+  tab.type("Length in meters", "2400.5")
+  tab.click("1. Kind")
+  expect tab.has_text(css("body"), "The length is still 1,000 m.")
+}
