@@ -101,3 +101,21 @@ test "a length that's turned down isn't dropped without a word when she goes on 
   tab.click("1. Kind")
   expect tab.has_text(css("body"), "The length is still 1,000 m.")
 }
+
+test "however she leaves the length, either it's used or she's told that it isn't" {
+  set_time_limit(120s)
+  tab = open_at("My road")
+  typed = each("2,400", "2.4 km", "", "100001")
+  tab.type("Length in meters", typed)
+  match each("enter", "tab", "Start labeling", "Your labels", "Practice road") {
+    "enter" => tab.press("enter")
+    "tab" => tab.press("tab")
+    button => tab.click(button)
+  }
+
+  tab.click("My road")
+  is_whole_meters = typed == "2,400"
+  expect tab.texts(css(".ends b"))[1] == if is_whole_meters { "2,400 m" } else { "1,000 m" }
+  expect tab.count(css(".toast"), showing: "The length is still 1,000 m.")
+    == Int(not is_whole_meters)
+}
