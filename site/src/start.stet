@@ -5,7 +5,7 @@ import ./desk
 import ./interview
 import ./losses { warn }
 import ./rules/practice
-import ./rules/road { Length, meters }
+import ./rules/road { Length, longest, meters }
 
 pub view Start() {
   match desk.sheet {
@@ -49,6 +49,33 @@ fn set_length(length: Length) {
   }
 }
 
+// The form objects to a bad length only if it's sent, so this says so however she leaves the field.
+view LengthField() {
+  var typed = Length.of(desk.length)
+
+  task follow_road {
+    restart on desk.length
+
+    @typed = Length.of(desk.length)
+  }
+
+  fn use_typed() {
+    if @typed is some(length) {
+      set_length(length)
+      @typed = Length.of(desk.length)
+    } else {
+      warn(
+        "The length is still {meters(desk.length)}. Give it in whole meters, up to {meters(longest)}."
+      )
+    }
+  }
+
+  <label>
+    "Length in meters"
+    <input inputmode="numeric" required value={edit @typed} on.change={use_typed()}/>
+  </label>
+}
+
 // Each field is saved as she leaves it, so she can go on by any of the tabs.
 view OwnRoad() {
   <form class="stack prose" on.submit={interview.go_on()}>
@@ -66,15 +93,7 @@ view OwnRoad() {
           on.change={desk.change(it => it.name = value)}
         />
       </label>
-      <label>
-        "Length in meters"
-        <input
-          inputmode="numeric"
-          required
-          value={Length(desk.length)}
-          on.change={set_length(value)}
-        />
-      </label>
+      <LengthField/>
       <label>
         "Landmark at the start"
         <input
