@@ -119,3 +119,10 @@ test "however she leaves the length, either it's used or she's told that it isn'
   expect tab.count(css(".toast"), showing: "The length is still 1,000 m.")
     == Int(not is_whole_meters)
 }
+
+test "a reload doesn't lose the name that she's typing without asking" {
+  tab = open_at("My road")
+  tab.type("Name", "Mill Lane")
+  tab.reload()
+  expect tab.value("Name") == "Mill Lane" or tab.browser_messages() == ["Leave site?"]
+}
