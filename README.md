@@ -13,7 +13,7 @@ It's a web page with no server, written in Stet. Stet's pages are experimental, 
 2. Answer four questions: its kind, where it's hidden, its surface, and where it crosses water. Pick what you see, say where it starts and stops by dragging or typing, and press **Mark it**.
 3. In **Your labels**, copy each stretch's labels and the questions.
 
-To change your mind, press an answer on the strip, press **Correct** on a stretch, or undo. Both roads are saved in your browser. Undo lasts until you reload, or until another tab changes that road.
+To change your mind, press an answer on the strip, press **Correct** on a stretch, or undo. Both roads are saved in your browser, which asks before you leave with anything unsaved. Undo lasts until you reload, or until another tab changes that road.
 
 ## An open question
 

@@ -2,6 +2,7 @@
 import widgets/dialog
 import widgets/toasts
 import ./desk
+import ./losses
 import ./rules/answers { Answer, Topic }
 import ./rules/guide { Stretch }
 import ./rules/road { span_text }
@@ -17,6 +18,12 @@ pub view Correction(stretch: Stretch, on.close) {
   // Only what she changes is stored, since a joined stretch may have several answers to keep.
   var corrections: List<Answer> = []
   live corrected = with_corrections(desk.current.survey, stretch, @corrections)
+
+  task keep_corrections {
+    run while @corrected != desk.current.survey
+
+    await losses.ask_before_leaving()
+  }
 
   fn pick(topic: Topic, answer: Answer?) {
     @corrections.retain(earlier => earlier.topic() != topic)

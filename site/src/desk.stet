@@ -59,6 +59,12 @@ pub live stretches = guide.stretches(@current.survey).all
 pub live can_undo = @histories[Int(@sheet)].can_undo()
 pub live can_redo = @histories[Int(@sheet)].can_redo()
 
+task keep_refused_save {
+  run while @practice_slot.has_failed or @own_slot.has_failed
+
+  await losses.ask_before_leaving()
+}
+
 // Returns false, and changes nothing, if another tab had got there first.
 pub fn change(make_change: fn(edit Road)) -> ignorable Bool {
   var changed = copy @current

@@ -19,6 +19,14 @@ pub var entry = Draft {}
 // The entry as it was given to her. If the two differ, she has done work that isn't marked yet.
 var given = Draft {}
 
+live is_unmarked = @entry != @given
+
+task keep_entry {
+  run while @is_unmarked
+
+  await losses.ask_before_leaving()
+}
+
 // A problem isn't pointed out until she has tried to mark the answer.
 var has_tried = false
 
@@ -50,7 +58,7 @@ fn describe(filled: Draft) -> Text {
 
 // Every new entry begins here. If a hidden part were dropped unnoticed, it could get a surface.
 fn begin(next: Draft) {
-  if @entry != @given { warn("{describe(@entry)} wasn’t marked.") }
+  if @is_unmarked { warn("{describe(@entry)} wasn’t marked.") }
 
   @entry = next
   @given = next

@@ -78,7 +78,20 @@ view LengthField() {
 
 // Each field is saved as she leaves it, so she can go on by any of the tabs.
 view OwnRoad() {
-  <form class="stack prose" on.submit={interview.go_on()}>
+  var is_typing = false
+
+  task keep_typing {
+    run while @is_typing
+
+    await losses.ask_before_leaving()
+  }
+
+  <form
+    class="stack prose"
+    on.input={@is_typing = true}
+    on.focusout={@is_typing = false}
+    on.submit={interview.go_on()}
+  >
     <h2 id="step-heading" tabindex="-1">"Which road did you trace?"</h2>
     <p>
       "Keep your imagery open beside this page. The strip above is a sketch, and fills in as you "
