@@ -103,3 +103,7 @@ test "a saved road is from 1 m to 100 km long" {
   expect saved(100_000, [(0, 100_000, "road")]) is not none
   expect saved(100_001, [(0, 100_001, "road")]) is none
 }
+
+test "a saved road that's absurdly long is turned down, and doesn't hang the page" {
+  expect saved(1_000_000_000_000, [(0, 1_000_000_000_000, "road")]) is none
+}
