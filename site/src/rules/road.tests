@@ -107,3 +107,9 @@ test "a saved road is from 1 m to 100 km long" {
 test "a saved road that's absurdly long is turned down, and doesn't hang the page" {
   expect saved(1_000_000_000_000, [(0, 1_000_000_000_000, "road")]) is none
 }
+
+test "a saved road of any size is soon used or turned down" {
+  length = 2.pow(each(1..=56))
+  road = saved(length, [(0, length / 2, "road"), (length / 2, length, "track")])
+  expect (road is not none) == (length <= 100_000)
+}
