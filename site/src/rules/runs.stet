@@ -15,10 +15,8 @@ pub type Runs<T: Equal + Copy + Owned> { pub readonly all: List<Run<T>>, pub rea
   }
   claim every run in @all { run.from < run.to <= @length }
   claim every i in 1..@all.size { @all[i - 1].to == @all[i].from }
-  // No meter is left out, and none is in two runs.
-  claim every meter in 0..@length {
-    any run in @all { run.from <= meter < run.to }
-  }
+  // No meter is in two runs. That none is left out is claimed by `at`, because each claim here is
+  // tested as a save is read, and a damaged one can have any number of meters.
   // allow(slow-guard): runs are marked by hand, so a saved road has only dozens of them.
   claim every later in 0..@all.size {
     every earlier in 0..later { @all[earlier].to <= @all[later].from }
@@ -33,11 +31,14 @@ pub fn Runs.new<T: Equal + Copy + Owned>() -> Runs<T> { Runs { all: [], length: 
 
 pub fn Runs.at(self, meter: Int) -> T? {
   claim (result is not none) == (0 <= meter < @length)
+  claim (result is not none) == any run in @all { run.from <= meter < run.to }
   claim every run in @all {
     if run.from <= meter < run.to { result == some(run.value) }
   }
 
-  for run in @all {
+  for i, run in @all {
+    invariant meter < 0 or i == 0 or @all[i - 1].to <= meter
+
     if run.from <= meter < run.to { return run.value }
   }
 
