@@ -21,3 +21,9 @@ test "being shown each miss in turn ends with none" (strokes: List<Stroke>, topi
   for _ in solution().lane(topic).all { answered.add(first_miss(answered, topic) else break) }
   expect first_miss(answered, topic) is none
 }
+
+test "a second bridge on the dry ground beside the real one is a miss" {
+  var answered = solution()
+  answered.add(mark(120, 130, :water(:bridge)))
+  expect first_miss(answered, :water) == mark(0, 140, :water(:dry))
+}
