@@ -27,3 +27,24 @@ test "a second bridge on the dry ground beside the real one is a miss" {
   answered.add(mark(120, 130, :water(:bridge)))
   expect first_miss(answered, :water) == mark(0, 140, :water(:dry))
 }
+
+// She may be a little out about where things are, but not about what there is.
+test "the coach is content only if she has the same things in the same order" {
+  topic = each(Topic.way, Topic.sight, Topic.surface, Topic.water)
+  expected = solution().lane(topic).all
+  for i in 1..expected.size {
+    for offset in 0..=10 {
+      for answer in [expected[i - 1].value, expected[i].value] {
+        var answered = solution()
+        from = expected[i].from + offset * 5 - 25
+        answered.add(mark(from, from + 7, answer))
+
+        // Under the trees, any surface will do.
+        answered.add(mark(580, 740, :surface(:unsure)))
+        found = answered.lane(topic).all.map(run => run.value)
+        is_alike = found == expected.map(run => run.value)
+        expect (first_miss(answered, topic) is none) == is_alike
+      }
+    }
+  }
+}
