@@ -43,10 +43,12 @@ pub fn solution() -> Survey {
 // How many meters out she may be about where something starts or stops.
 const slack = 20
 
-fn is_fair(answer: Answer, meter: Size, solved: Survey) -> Bool {
+// A mark may overshoot what's really there, but it has to be on it somewhere.
+fn is_fair(mark: Mark, meter: Size, solved: Survey) -> Bool {
+  answer = mark.value
   is_hidden = solved.seen.at(meter)?.sight != some(:clear)
   if is_hidden and answer is :surface(_) | :way(:unsure) { return true }
-  nearby = solved.seen.touching(max(meter - slack, 0), meter + slack + 1)
+  nearby = solved.seen.touching(max(meter - slack, mark.from), min(meter + slack + 1, mark.to))
   nearby.any(run => run.value.answer_to(answer.topic()) == answer)
 }
 
@@ -59,8 +61,10 @@ pub fn first_miss(answered: Survey, topic: Topic) -> Mark? {
       return expected
     }
 
-    for meter in expected.from..expected.to {
-      if given.at(meter) is some(answer) and not is_fair(answer, meter, solved) { return expected }
+    for mark in marks {
+      for meter in max(mark.from, expected.from)..min(mark.to, expected.to) {
+        if not is_fair(mark, meter, solved) { return expected }
+      }
     }
   }
 
