@@ -51,9 +51,9 @@ pub fn go_on() {
 }
 
 fn describe(filled: Draft) -> Text {
-  what: Text = filled.choice.map(wording.name) else "The part that you picked"
-  (some(from), some(to)) = (filled.from, filled.to) else return what
-  "{what}, {span_text(from, to)}"
+  name = filled.choice.map(wording.name)
+  (some(from), some(to)) = (filled.from, filled.to) else return name else "Your answer"
+  if name is some(picked) { "{picked}, {span_text(from, to)}" } else { span_text(from, to) }
 }
 
 // Every new entry begins here. If a hidden part were dropped unnoticed, it could get a surface.

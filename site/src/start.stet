@@ -49,7 +49,7 @@ fn set_length(length: Length) {
   }
 }
 
-// The form objects to a bad length only if it's sent, so this says so however she leaves the field.
+// The browser objects to a bad length only if the form is sent, and she may go on by a tab.
 view LengthField() {
   var typed = Length.of(desk.length)
 
