@@ -15,9 +15,16 @@ It's a web page with no server, written in Stet. Stet's pages are experimental, 
 
 To change your mind, press an answer on the strip, press **Correct** on a stretch, or undo. Both roads are saved in your browser, which asks before you leave with anything unsaved. Undo lasts until you reload, or until another tab changes that road.
 
-## An open question
+## Open questions
 
 The brief names "the project's sample labeling guide", but none came with it. So this page has its own, in OpenStreetMap's style, which no mapping project has reviewed. It's in site/src/rules/guide.stet, and the page shows it under **Labeling guide**. It has no labels for major roads.
+
+The brief doesn't settle these either:
+
+- **Should she have to say that the road is in plain view?** Today she can skip the question about what's hidden. The whole road then counts as visible and can get a surface. The page could make her confirm that first.
+- **Should going on by a tab mark the answer that she has filled in?** Today it's dropped, and she's told. Marking it would save her a step, but could mark a choice that she was only trying.
+- **Should "No water" or "In plain view" let her go on with no distances?** Today a picked answer can't be unpicked, so she has to give distances or leave by a tab.
+- **Is 20 m the right slack for the practice coach?** It accepts an edge that's that far out, even if this puts a surface on ground under the trees. It also checks each question by itself.
 
 ## Choices that the brief left open
 
@@ -31,7 +38,7 @@ The brief names "the project's sample labeling guide", but none came with it. So
 
 ## Its rules
 
-`stet prove` proves the claims in site/src/rules for every road and every set of answers.
+`stet prove` proves the claims in site/src/rules for every road and every set of answers. They cover an answer from when it's marked.
 
 | Rule | Proved | Only tested |
 |-|-|-|
@@ -44,19 +51,19 @@ The brief names "the project's sample labeling guide", but none came with it. So
 | What she's given to change is what she said. | A lane's marks match her answers and leave none out. A correction begins with the stretch's answer, or with none just if that varies. A part that's offered for marking has no answer to that question yet. | That a part is offered at all, and how all of these are drawn. |
 | Whatever is in doubt is asked about. | Each unknown kind or surface, hidden part and water crossing has its question, in the road's order. No question covers a meter that it doesn't apply to. | Their wording, and that each is asked just once. |
 
-Two claims in site/src/app.stet cover every control, and rest on Stet's experimental model of a page. **Start over** only ever follows a yes in a dialog, and only the desk writes to storage.
+Two claims in site/src/app.stet cover every control, and rest on Stet's experimental model of a page. **Start over** only ever follows a yes in a dialog, and only the desk writes to storage. That no other control clears a road is only tested.
 
 **Checked as the page runs:**
 
 - A saved road is used only if its parts cover it exactly and it's from 1 m to 100 km long. Otherwise she's warned, and the next change sets the damaged text aside.
 - A change, an undo or a redo is saved only if the saved road is still the one that's shown. If this tab had missed another's change, it catches up, changes nothing and tells her. A browser has no lock on its storage, so one of two saves within a few milliseconds can still be lost.
 
-All the rest is only tested: the practice coach, dragging, saving, undo, and what the page draws. site/src/model.tests plays whole sessions beside a plain list of meters, to check the page between the proofs. Run `stet test`.
+All the rest is only tested: the practice coach, dragging, saving, undo, the warnings about work that isn't kept, and what the page draws. site/src/model.tests plays whole sessions beside a plain list of meters, to check the page between the proofs. test/killed_browser.py kills Chromium, to check that her marks outlast a crash, and needs Python. Run `stet test --scripts`.
 
 ## The code
 
 - site/src/rules has the rules, with no vars or views. Start with runs.stet, then survey.stet and guide.stet.
-- site/src/desk.stet has the saved roads and undo, and interview.stet has the answer that's being filled in.
+- site/src/desk.stet has the saved roads and undo, and interview.stet has the answer that's being filled in. losses.stet warns her of work that isn't kept.
 - site/src/picture draws a road from above. The other files are the page's views and their wording.
 
 It uses Stet's look, icons, tabs, dialog, toasts, tooltips, shortcuts, range_slider and undo, and the copy button from extra/viewer_parts. These parts might have fitted, and were left:
