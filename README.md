@@ -15,26 +15,21 @@ It's a web page with no server, written in Stet. Stet's pages are experimental, 
 
 To change your mind, press an answer on the strip, press **Correct** on a stretch, or undo. Both roads are saved in your browser, which asks before you leave with anything unsaved. Undo lasts until you reload, or until another tab changes that road.
 
-## Open questions
+## The labeling guide
 
-The brief names "the project's sample labeling guide", but none came with it. So this page has its own, in OpenStreetMap's style, which no mapping project has reviewed. It's in site/src/rules/guide.stet, and the page shows it under **Labeling guide**. It has no labels for major roads.
+The page's own labeling guide is the project's sample guide. It's in OpenStreetMap's style, and no mapping project has reviewed it. It's in site/src/rules/guide.stet, and the page shows it under **Labeling guide**. It has no labels for major roads.
 
-The brief doesn't settle these either:
-
-- **Should she have to say that the road is in plain view?** Today she can skip the question about what's hidden. The whole road then counts as visible and can get a surface. The page could make her confirm that first.
-- **Should going on by a tab mark the answer that she has filled in?** Today it's dropped, and she's told. Marking it would save her a step, but could mark a choice that she was only trying.
-- **Should "No water" or "In plain view" let her go on with no distances?** Today a picked answer can't be unpicked, so she has to give distances or leave by a tab.
-- **Is 20 m the right slack for the practice coach?** It accepts an edge that's that far out, even if this puts a surface on ground under the trees. It also checks each question by itself.
-
-## Choices that the brief left open
+## Rules that the brief doesn't give
 
 - A bridge or a ford is labeled only where she could see it. Any hidden crossing is a guess, and gets a `fixme`.
 - A hidden stretch keeps the kind that she gave it, with a `fixme`. A surface that she gave it is remembered but not used, unless she later says that it's in plain view.
-- A part that she hasn't marked as hidden counts as visible. One with no kind is `highway=road`.
+- A part that she hasn't marked as hidden counts as visible, and she needn't confirm that it's in plain view. One with no kind is `highway=road`.
 - A visible culvert adds no label to the road, and so doesn't split it. It does raise a question.
 - Distances are whole meters, and a road is at most 100 km. A new length moves the far end and doesn't rescale her answers.
 - A new answer replaces earlier answers to the same question where they overlap.
-- An answer counts only once it's marked. If she moves on from one that she has filled in, she's told that it wasn't marked.
+- An answer counts only once it's marked. Going on by a tab drops one that she has filled in, and she's told that it wasn't marked.
+- The practice coach accepts an edge that's up to 20 m out, even if this puts a surface on ground under the trees. It checks each question by itself.
+- Two saves from two tabs within a few milliseconds may lose one, with no warning, since a browser has no lock on its storage.
 
 ## Its rules
 
@@ -56,7 +51,7 @@ Two claims in site/src/app.stet cover every control, and rest on Stet's experime
 **Checked as the page runs:**
 
 - A saved road is used only if its parts cover it exactly and it's from 1 m to 100 km long. Otherwise she's warned, and the next change sets the damaged text aside.
-- A change, an undo or a redo is saved only if the saved road is still the one that's shown. If this tab had missed another's change, it catches up, changes nothing and tells her. A browser has no lock on its storage, so one of two saves within a few milliseconds can still be lost.
+- A change, an undo or a redo is saved only if the saved road is still the one that's shown. If this tab had missed another's change, it catches up, changes nothing and tells her. That can't catch two saves within a few milliseconds.
 
 All the rest is only tested: the practice coach, dragging, saving, undo, the warnings about work that isn't kept, and what the page draws. site/src/model.tests plays whole sessions beside a plain list of meters, to check the page between the proofs. test/killed_browser.py kills Chromium, to check that her marks outlast a crash, and needs Python. Run `stet test --scripts`.
 
