@@ -7,6 +7,13 @@ pub fn open_at(step: Str) -> BrowserTab {
   tab
 }
 
+pub fn open_own_road(length: Int) -> BrowserTab {
+  tab = open_at("My road")
+  tab.type("Length in meters", "{length}")
+  tab.press("tab")
+  tab
+}
+
 pub fn fill_in(tab: BrowserTab, choice: Str, from: Int, to: Int) {
   tab.click(css("input[aria-label='{choice}']"))
   tab.type("Starts at", "{from}")
@@ -21,6 +28,9 @@ pub fn mark(tab: BrowserTab, choice: Str, from: Int, to: Int) {
 pub fn lane(tab: BrowserTab, topic: Str) -> List<Text> { tab.texts(css(".lane-{topic} .mark")) }
 
 pub fn span(tab: BrowserTab) -> Text { "{tab.value("Starts at")} to {tab.value("Stops at")}" }
+
+// All that the page is telling her: a problem with her answer, a warning, or one of Stet's notices.
+pub fn messages(tab: BrowserTab) -> List<Text> { tab.texts(css(".where .danger, .toast, #notices")) }
 
 // Each stretch in the last step, as its extent and then its labels.
 pub fn stretches(tab: BrowserTab) -> List<Text> {
