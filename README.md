@@ -10,10 +10,10 @@ It's a web page with no server, written in Stet. Stet's pages are experimental, 
 ## Using it
 
 1. Begin on the **practice road**, which has a picture to read and can check your answers. Or choose **My road**, give its length and landmarks, and the strip sketches it as you answer.
-2. Answer four questions: its kind, where it's hidden, its surface, and where it crosses water. Pick what you see, say where it starts and stops by dragging or typing, and press **Mark it**.
+2. Answer four questions: its kind, where it's hidden, its surface, and where it crosses water. Pick what you see, say where it starts and stops by dragging or typing, and press **Mark it**. If nothing is hidden, or there's no water, just go on.
 3. In **Your labels**, copy each stretch's labels and the questions.
 
-To change your mind, press an answer on the strip, press **Correct** on a stretch, or undo. Both roads are saved in your browser, which asks before you leave with anything unsaved. Undo lasts until you reload, or until another tab changes that road.
+To take back an answer that isn't marked yet, press **Clear**. To change one that is, press it on the strip, press **Correct** on a stretch, or undo. Both roads are saved in your browser, which asks before you leave with anything unsaved. Undo lasts until you reload, or until another tab changes that road.
 
 ## The labeling guide
 
@@ -28,12 +28,14 @@ The page's own labeling guide is the project's sample guide. It's in OpenStreetM
 - Distances are whole meters, and a road is at most 100 km. A new length moves the far end and doesn't rescale her answers.
 - A new answer replaces earlier answers to the same question where they overlap.
 - An answer counts only once it's marked. Going on by a tab drops one that she has filled in, and she's told that it wasn't marked.
+- **In plain view** or **No water**, with both distances blank and no mark opened, leaves nothing to mark. She can go on, use a tab or reload with no warning, and her earlier marks stay. Any text in either distance, even if it isn't a number, makes it an answer like the others. **Mark it** always needs distances.
+- **Clear** shows while a new answer is partly filled in. It unpicks the answer and puts back the distances that were offered, with no warning. An opened mark has **Cancel** instead.
 - The practice coach accepts an edge that's up to 20 m out, even if this puts a surface on ground under the trees. It checks each question by itself.
 - Two saves from two tabs within a few milliseconds may lose one, with no warning, since a browser has no lock on its storage.
 
 ## Its rules
 
-`stet prove` proves the claims in site/src/rules for every road and every set of answers. They cover an answer from when it's marked.
+`stet prove` proves the claims for every road and every set of answers. Most are in site/src/rules, and cover an answer from when it's marked.
 
 | Rule | Proved | Only tested |
 |-|-|-|
@@ -45,6 +47,7 @@ The page's own labeling guide is the project's sample guide. It's in OpenStreetM
 | Correcting one stretch leaves her other answers intact. | Marking, moving, removing and correcting each set just the questions that she changed, on just those meters. A moved or removed mark leaves its own question blank. A new length keeps every answer that's still on the road. | That the page passes on the mark, the stretch and the answers that she picked. |
 | What she's given to change is what she said. | A lane's marks match her answers and leave none out. A correction begins with the stretch's answer, or with none just if that varies. A part that's offered for marking has no answer to that question yet. | That a part is offered at all, and how all of these are drawn. |
 | Whatever is in doubt is asked about. | Each unknown kind or surface, hidden part and water crossing has its question, in the road's order. No question covers a meter that it doesn't apply to. | Their wording, and that each is asked just once. |
+| Going on with no distances, or pressing Clear, never changes a mark. | Moving to the next step and clearing an answer save nothing. What counts as nothing to mark is never a hidden part, a crossing, an opened mark or an answer with a distance. | That the buttons do only that, and that any other answer is kept, marked or reported. |
 
 Two claims in site/src/app.stet cover every control, and rest on Stet's experimental model of a page. **Start over** only ever follows a yes in a dialog, and only the desk writes to storage. That no other control clears a road is only tested.
 

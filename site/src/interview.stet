@@ -19,7 +19,8 @@ pub var entry = Draft {}
 // The entry as it was given to her. If the two differ, she has done work that isn't marked yet.
 var given = Draft {}
 
-live is_unmarked = @entry != @given
+pub live is_filled_in = @entry != @given
+live is_unmarked = @is_filled_in and not @entry.is_nothing_to_mark()
 
 task keep_entry {
   run while @is_unmarked
@@ -29,6 +30,9 @@ task keep_entry {
 
 // A problem isn't pointed out until she has tried to mark the answer.
 var has_tried = false
+
+// Stray text isn't in any var, so the fields are replaced to be rid of it.
+pub var resets = 0
 
 pub live span: Span? = some(@entry.span(desk.length)) catch _ { none }
 pub live problem = if @has_tried { problem_with(@entry, desk.length) } else { none }
@@ -45,6 +49,8 @@ pub fn go_to(next: Step) {
 }
 
 pub fn go_on() {
+  claim never uses Storage.set
+
   here = steps.find(@step) else panic("every step is listed")
   go_to(steps.get(here + 1) else return)
   Window.focus("step-heading")
@@ -75,6 +81,15 @@ pub fn dismiss_draft() {
   clear_draft()
 }
 
+// Takes back what she has filled in. The same part is offered again, and she isn't warned.
+pub fn reset_draft() {
+  claim never uses Storage.set
+
+  @entry = @given
+  @has_tried = false
+  @resets += 1
+}
+
 pub fn reopen(mark: Mark) {
   @step = :ask(mark.value.topic())
   begin(Draft { choice: mark.value, from: mark.from, to: mark.to, replaces: mark })
@@ -83,7 +98,9 @@ pub fn reopen(mark: Mark) {
 
 pub fn choose(answer: Answer) { @entry.choice = answer }
 
-pub fn set_span(from: Int?, to: Int?) { @entry = Draft { ..@entry, from, to } }
+pub fn set_span(from: Int?, to: Int?) {
+  @entry = Draft { ..@entry, from, to, has_stray_text: false }
+}
 
 // Returns false if the answer wasn't marked.
 pub fn submit() -> Bool {
@@ -108,16 +125,42 @@ pub fn remove(mark: Mark) {
 
 // These are here because only a var's own file can tie a field to it.
 pub view SpanFields() {
+  fn look_for_stray_text() {
+    @entry.has_stray_text = not Window.find(".where input:invalid", "").is_empty()
+  }
+
+  // Stet takes such text away when a click changes the page, and no event says so.
+  task follow_stray_text {
+    run while @entry.has_stray_text
+
+    loop {
+      await sleep(100ms)
+      look_for_stray_text()
+    }
+  }
+
   <label>
     "Starts at"
     <span class="input">
-      <input aria-label="Starts at" inputmode="numeric" value={edit @entry.from}/><span>"m"</span>
+      <input
+        aria-label="Starts at"
+        inputmode="numeric"
+        value={edit @entry.from}
+        on.input={look_for_stray_text()}
+      />
+      <span>"m"</span>
     </span>
   </label>
   <label>
     "Stops at"
     <span class="input">
-      <input aria-label="Stops at" inputmode="numeric" value={edit @entry.to}/><span>"m"</span>
+      <input
+        aria-label="Stops at"
+        inputmode="numeric"
+        value={edit @entry.to}
+        on.input={look_for_stray_text()}
+      />
+      <span>"m"</span>
     </span>
   </label>
 }

@@ -36,8 +36,9 @@ test "no button drops an answer that she has filled in without a word" {
   set_time_limit(120s)
   tab = open_filled_in()
 
-  // A button that's added to the page has to be added to the list.
-  expect tab.count(css("button, [role=tab]")) == buttons.size
+  // A button that's added to the page has to be added to the list. Only Clear is left out, since
+  // with that she drops the answer herself.
+  expect tab.is_visible("Clear") and tab.count(css("button, [role=tab]")) == buttons.size + 1
   tab.click(buttons[each(0..buttons.size)])
   expect_accounted_for(tab)
 }

@@ -17,7 +17,7 @@ pub view Question(topic: Topic) {
       for i, answer in wording.choices(topic) key i { <Choice answer={answer}/> }
     </div>
     <div class="where">
-      <SpanFields/>
+      <SpanFields key={interview.resets}/>
       <MarkButtons/>
       if interview.problem is some(problem) {
         <p class="danger" role="alert">{problem.message}</p>
@@ -51,12 +51,15 @@ view MarkButtons() {
     <button type="button" class="ghost" on.click={interview.dismiss_draft()}>"Cancel"</button>
   } else {
     <button class="primary">"Mark it"</button>
+    if interview.is_filled_in {
+      <button type="button" class="ghost" on.click={interview.reset_draft()}>"Clear"</button>
+    }
   }
 }
 
 // Going on mustn't quietly drop an answer that she has picked.
 view NextButton() {
-  live is_pending = interview.entry.choice is not none
+  live is_pending = interview.entry.choice is not none and not interview.entry.is_nothing_to_mark()
 
   fn go_on() {
     if not @is_pending or interview.submit() { interview.go_on() }

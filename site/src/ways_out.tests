@@ -1,5 +1,5 @@
 // However she has filled in an answer, she has a way out of it, and it costs her no earlier mark.
-import test_tabs { BrowserTab, css }
+import test_tabs { BrowserTab, css, wait }
 import ./steps { fill_in, lane, mark, messages, open_at, span }
 
 with test_tabs
@@ -88,6 +88,7 @@ test "once the distances are blank again she can go on, whoever blanked them" {
 
   // Stet takes away text that isn't a number when a click changes the page, and quotes it.
   if each(true, false) { enter(tab, :blank) } else { tab.click("Mark it and go on") }
+  wait(200ms)
   expect span(tab) == " to "
   tab.click("Go on")
   expect tab.is_visible("3 stretches to label")

@@ -4,11 +4,13 @@ import ./survey { Mark, Survey }
 
 pub data Span { from: Size, to: Size }
 
-// `replaces` is the mark that she has opened in order to change it.
+// `replaces` is the mark that she has opened in order to change it. A distance is none if its field
+// is blank, but also if it has stray text that isn't a whole number, such as "460.5".
 pub data Draft {
   choice: Answer? = none,
   from: Int? = none,
   to: Int? = none,
+  has_stray_text: Bool = false,
   replaces: Mark? = none,
 }
 
@@ -39,6 +41,18 @@ pub fn Draft.new(survey: Survey, topic: Topic, reached: Size = 0) -> Draft {
 
   next = open.all.first_where(run => run.value and run.to > reached) else return Draft {}
   Draft { from: max(next.from, reached), to: next.to }
+}
+
+// In plain view or No water, said of no part of the road, leaves nothing to mark.
+pub fn Draft.is_nothing_to_mark(self) -> Bool {
+  // This is dropped without a word, so it's never a hidden part, a crossing or a change to a mark.
+  claim if result {
+    @choice is some(choice) and choice.is_blank() and @replaces is none
+  }
+
+  claim if result { @from is none and @to is none and not @has_stray_text }
+
+  self == Draft { choice: :sight(:clear) } or self == Draft { choice: :water(:dry) }
 }
 
 pub fn Draft.span(self, length: Size) -> Span fails Problem {
