@@ -25,10 +25,8 @@ pub view DragArea() {
     if not held.has_moved and (event.x - held.first_x).abs() < least_drag { return }
 
     @drag = Drag { ..held, has_moved: true }
-    edges = desk.current.survey.seen.all.map(run => Int(run.from))
-    first = ruler.distance_at(held.first_x / event.width, desk.length, edges)
-    here = ruler.distance_at(event.x / event.width, desk.length, edges)
-    interview.set_span(min(first, here), max(first, here))
+    span = ruler.dragged_span(held.first_x / event.width, event.x / event.width, desk.current)
+    interview.set_span(span.from, span.to)
   }
 
   fn cancel() {
@@ -63,6 +61,11 @@ pub view Handles() {
     @range = Range { low, high: (interview.entry.to else desk.length).clamp(low, desk.length) }
   }
 
+  fn use_range() {
+    span = ruler.span_between(@range.low, @range.high, desk.current)
+    interview.set_span(span.from, span.to)
+  }
+
   <range_slider.Slider
     class="handles"
     aria-label="Where it starts and stops"
@@ -70,6 +73,6 @@ pub view Handles() {
     high_label="Stop handle"
     max={desk.length}
     value={edit @range}
-    on.input={interview.set_span(@range.low, @range.high)}
+    on.input={use_range()}
   />
 }

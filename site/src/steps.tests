@@ -30,7 +30,9 @@ pub fn lane(tab: BrowserTab, topic: Str) -> List<Text> { tab.texts(css(".lane-{t
 pub fn span(tab: BrowserTab) -> Text { "{tab.value("Starts at")} to {tab.value("Stops at")}" }
 
 // All that the page is telling her: a problem with her answer, a warning, or one of Stet's notices.
-pub fn messages(tab: BrowserTab) -> List<Text> { tab.texts(css(".where .danger, .toast, #notices")) }
+pub fn messages(tab: BrowserTab) -> List<Text> {
+  tab.texts(css(".where .danger, .toast, #notices"))
+}
 
 // Each stretch in the last step, as its extent and then its labels.
 pub fn stretches(tab: BrowserTab) -> List<Text> {

@@ -1,4 +1,6 @@
 // Distances along the strip.
+import ./draft { Span }
+import ./road { Road }
 
 const spacings = [1, 2, 5, 10, 20, 50, 100, 200, 500, 1000, 2000, 5000, 10_000]
 
@@ -16,7 +18,7 @@ expect ticks(1).is_empty()
 
 // The distance at a fraction of the strip's width. A hand isn't exact, so this is a round number,
 // or else an end of the road or one of `edges` if that's close. Near misses would leave slivers.
-pub fn distance_at(fraction: F64, length: Size, edges: [Int]) -> Int {
+fn distance_at(fraction: F64, length: Size, edges: [Int]) -> Int {
   claim 0 <= result <= length or edges.has(result)
 
   grain = max(spacing(length) / 20, 1)
@@ -37,4 +39,26 @@ expect distance_at(0.999, 2351, []) == 2351
 
 test "a drag never leaves the road" (percent: i8, length: u16) {
   expect 0 <= distance_at(F64(percent) / 100.0, length, []) <= length
+}
+
+// The part that a drag picks. `pressed` and `released` are fractions of the strip's width.
+pub fn dragged_span(pressed: F64, released: F64, road: Road) -> Span {
+  // It can always be marked.
+  claim result.from < result.to <= road.survey.length()
+
+  length = road.survey.length()
+  edges = road.survey.seen.all.map(run => Int(run.from))
+  (first, last) = (distance_at(pressed, length, edges), distance_at(released, length, edges))
+  Span { from: min(first, last), to: max(first, last) }
+}
+
+// The part between the two handles, once one of them has been moved.
+pub fn span_between(low: Size, high: Size, road: Road) -> Span {
+  require low <= high <= road.survey.length()
+
+  // It can always be marked.
+  claim result.from < result.to <= road.survey.length()
+  claim if low < high { result == Span { from: low, to: high } }
+
+  Span { from: low, to: high }
 }
