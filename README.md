@@ -30,6 +30,7 @@ The page's own labeling guide is the project's sample guide. It's in OpenStreetM
 - An answer counts only once it's marked. Going on by a tab drops one that she has filled in, and she's told that it wasn't marked.
 - **In plain view** or **No water**, with both distances blank and no mark opened, leaves nothing to mark. She can go on, use a tab or reload with no warning, and her earlier marks stay. Any text in either distance, even if it isn't a number, makes it an answer like the others. **Mark it** always needs distances.
 - **Clear** shows while a new answer is partly filled in. It unpicks the answer and puts back the distances that were offered, with no warning. An opened mark has **Cancel** instead.
+- A drag lands on round numbers, or on an earlier edge that's close. If both its ends would land on the same distance, it gives the nearest whole meters instead, and at least 1 m. A handle stops a meter short of the other one. A click picks nothing.
 - The practice coach accepts an edge that's up to 20 m out, even if this puts a surface on ground under the trees. It checks each question by itself.
 - Two saves from two tabs within a few milliseconds may lose one, with no warning, since a browser has no lock on its storage.
 
@@ -47,6 +48,7 @@ The page's own labeling guide is the project's sample guide. It's in OpenStreetM
 | Correcting one stretch leaves her other answers intact. | Marking, moving, removing and correcting each set just the questions that she changed, on just those meters. A moved or removed mark leaves its own question blank. A new length keeps every answer that's still on the road. | That the page passes on the mark, the stretch and the answers that she picked. |
 | What she's given to change is what she said. | A lane's marks match her answers and leave none out. A correction begins with the stretch's answer, or with none just if that varies. A part that's offered for marking has no answer to that question yet. | That a part is offered at all, and how all of these are drawn. |
 | Whatever is in doubt is asked about. | Each unknown kind or surface, hidden part and water crossing has its question, in the road's order. No question covers a meter that it doesn't apply to. | Their wording, and that each is asked just once. |
+| A drag always picks a part that can be marked. | The part that's worked out for a drag or a handle is on the road, and at least 1 m long. | That it's where she dragged, and that the page fills it in. |
 | Going on with no distances, or pressing Clear, never changes a mark. | Moving to the next step and clearing an answer save nothing. What counts as nothing to mark is never a hidden part, a crossing, an opened mark or an answer with a distance. | That the buttons do only that, and that any other answer is kept, marked or reported. |
 
 Two claims in site/src/app.stet cover every control, and rest on Stet's experimental model of a page. **Start over** only ever follows a yes in a dialog, and only the desk writes to storage. That no other control clears a road is only tested.
@@ -56,7 +58,7 @@ Two claims in site/src/app.stet cover every control, and rest on Stet's experime
 - A saved road is used only if its parts cover it exactly and it's from 1 m to 100 km long. Otherwise she's warned, and the next change sets the damaged text aside.
 - A change, an undo or a redo is saved only if the saved road is still the one that's shown. If this tab had missed another's change, it catches up, changes nothing and tells her. That can't catch two saves within a few milliseconds.
 
-All the rest is only tested: the practice coach, dragging, saving, undo, the warnings about work that isn't kept, and what the page draws. site/src/model.tests plays whole sessions beside a plain list of meters, to check the page between the proofs. test/killed_browser.py kills Chromium, to check that her marks outlast a crash, and needs Python. Run `stet test --scripts`.
+All the rest is only tested: the practice coach, saving, undo, the warnings about work that isn't kept, and what the page draws. site/src/model.tests plays whole sessions beside a plain list of meters, to check the page between the proofs. test/killed_browser.py kills Chromium, to check that her marks outlast a crash, and needs Python. Run `stet test --scripts`.
 
 ## The code
 

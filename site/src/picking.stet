@@ -62,7 +62,9 @@ pub view Handles() {
   }
 
   fn use_range() {
-    span = ruler.span_between(@range.low, @range.high, desk.current)
+    has_low_moved = @range.low > (interview.entry.from else 0)
+    span = ruler.span_between(@range.low, @range.high, has_low_moved, desk.current)
+    @range = Range { low: span.from, high: span.to }
     interview.set_span(span.from, span.to)
   }
 

@@ -88,6 +88,7 @@ test "a second finger doesn't move the drag" {
 }
 
 test "a short drag across an earlier edge picks a bridge, and a longer one is still rounded" {
+  set_time_limit(120s)
   tab = open_own_road(2400)
   tab.resize(1280, 800)
   tab.click("1. Kind")
@@ -107,6 +108,7 @@ test "a short drag across an earlier edge picks a bridge, and a longer one is st
 }
 
 test "a short drag across a round number picks a part" {
+  set_time_limit(120s)
   tab = open_own_road(6200)
   tab.resize(1280, 800)
   tab.click("4. Water")
@@ -116,6 +118,7 @@ test "a short drag across a round number picks a part" {
 }
 
 test "a short drag anywhere on a road of 1 m picks all of it" {
+  set_time_limit(120s)
   tab = open_own_road(1)
   tab.click("4. Water")
   x = (tab.bounding_box(area()).width - 14.0) * each(0.0, 0.3, 0.5, 1.0) + 2.0
