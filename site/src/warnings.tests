@@ -1,0 +1,29 @@
+// Where a warning is drawn.
+import test_tabs { BrowserTab, css, wait }
+import ./steps { fill_in, open_at }
+
+with test_tabs
+
+// The window shows all of each warning, and none lies over another or over the question's controls.
+fn expect_clear_of_question(tab: BrowserTab, warnings: Str, width: Int, height: Int) {
+  wait(1s)
+  controls = tab.bounding_boxes(css(".question :is(.choice, .input, button)"))
+  boxes = tab.bounding_boxes(css(warnings))
+  for box in boxes {
+    expect box.x >= 0.0 and box.x + box.width <= F64(width)
+    expect box.y >= 0.0 and box.y + box.height <= F64(height)
+    expect controls.filter(control => control.overlaps(box)).is_empty()
+    expect boxes.count(other => other.overlaps(box)) == 1
+  }
+}
+
+test "the warning about her trees doesn't cover Go on" {
+  set_time_limit(120s)
+  (width, height) = each((1280, 800), (1366, 768))
+  tab = open_at("2. Hidden")
+  tab.resize(width, height)
+  fill_in(tab, "Trees", 580, 740)
+  tab.click("3. Surface")
+  expect tab.is_visible("Trees, 580–740 m wasn’t marked.")
+  expect_clear_of_question(tab, ".toast", width, height)
+}
