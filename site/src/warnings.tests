@@ -1,6 +1,6 @@
 // Where a warning is drawn.
 import test_tabs { BrowserTab, css, wait }
-import ./steps { fill_in, open_at }
+import ./steps { fill_in, mark, open_at }
 
 with test_tabs
 
@@ -26,4 +26,31 @@ test "the warning about her trees doesn't cover Go on" {
   tab.click("3. Surface")
   expect tab.is_visible("Trees, 580–740 m wasn’t marked.")
   expect_clear_of_question(tab, ".toast", width, height)
+}
+
+test "no kind of warning covers any question, wherever she has scrolled" {
+  set_time_limit(120s)
+  (width, height) = each((1280, 800), (1366, 768))
+  tab = open_at("2. Hidden")
+  tab.resize(width, height)
+
+  // Stet gives its own notices, for a save that fails and for text that it takes away.
+  tab.set_storage_full(true)
+  mark(tab, "Cloud", 0, 100)
+  tab.type("Starts at", "580 m")
+  tab.click("Check my answers")
+  for (choice, next) in [
+    ("Trees", "1. Kind"), ("Track", "3. Surface"), ("Paved", "4. Water"), ("Ford", "2. Hidden"),
+  ] {
+    fill_in(tab, choice, 580, 740)
+    tab.click(next)
+    for distance in [1000.0, -1000.0] {
+      tab.scroll_by(css("#step-heading"), 0.0, distance)
+      expect_clear_of_question(tab, ".toast, #notices", width, height)
+    }
+  }
+
+  expect tab.count(css(".toast")) == 4
+  expect tab.has_text(css("#notices"), "couldn't be saved")
+    and tab.has_text(css("#notices"), "580 m")
 }
