@@ -38,3 +38,10 @@ h2, h3, p { margin-bottom: 0; }
 @media (max-width: 40rem) {
   .steps [role=tablist] { display: grid; grid-template-columns: repeat(3, 1fr); gap: 0; }
 }
+
+/* The question's controls are at the foot of a laptop's window, so warnings go over the title.
+   #notices holds Stet's own, such as for a save that fails. */
+@media (min-width: 48rem) {
+  .toasts { --toasts-inset: 1rem auto auto 1rem; }
+  #notices { inset: 1rem auto auto 23rem; max-width: 22rem; margin: 0; translate: none; }
+}
