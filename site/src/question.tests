@@ -1,4 +1,4 @@
-import test_tabs { css, open_tab }
+import test_tabs { css, open_tab, wait }
 import ./steps {
   fill_in, lane, mark, messages, open_answered, open_at, open_own_road, span, stretches,
 }
@@ -160,4 +160,16 @@ test "Clear unpicks an answer, and puts back the distances that were offered" {
   expect not tab.is_visible("Clear")
   tab.click("Go on")
   expect messages(tab).is_empty() and lane(tab, "surface").is_empty()
+}
+
+test "a double click on Mark it marks once and isn't scolded, but a later press is" {
+  tab = open_at("4. Water")
+  fill_in(tab, "Ford", 460, 480)
+  tab.double_click("Mark it")
+  expect lane(tab, "water") == ["Ford 460–480 m"] and messages(tab).is_empty()
+  wait(5s)
+  tab.click("Mark it")
+  expect messages(tab) == ["First pick what you see."]
+  tab.click("Undo")
+  expect lane(tab, "water").is_empty()
 }
