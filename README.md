@@ -31,6 +31,7 @@ The page's own labeling guide is the project's sample guide. It's in OpenStreetM
 - **In plain view** or **No water**, with both distances blank and no mark opened, leaves nothing to mark. She can go on, use a tab or reload with no warning, and her earlier marks stay. Any text in either distance, even if it isn't a number, makes it an answer like the others. **Mark it** always needs distances.
 - **Clear** shows while a new answer is partly filled in. It unpicks the answer and puts back the distances that were offered, with no warning. An opened mark has **Cancel** instead.
 - A drag lands on round numbers, or on an earlier edge that's close. If both its ends would land on the same distance, it gives the nearest whole meters instead, and at least 1 m. A handle stops a meter short of the other one. A click picks nothing.
+- A double click on **Mark it** counts as one press.
 - In a window that's at least 768 pixels wide, warnings show at the top left, away from the question. In a narrower one they're at the foot.
 - The practice coach accepts an edge that's up to 20 m out, even if this puts a surface on ground under the trees. It checks each question by itself.
 - Two saves from two tabs within a few milliseconds may lose one, with no warning, since a browser has no lock on its storage.

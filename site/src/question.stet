@@ -50,7 +50,10 @@ view MarkButtons() {
     <button type="button" on.click={interview.remove(mark)}>"Remove"</button>
     <button type="button" class="ghost" on.click={interview.dismiss_draft()}>"Cancel"</button>
   } else {
-    <button class="primary">"Mark it"</button>
+    // The second half of a double click would find the next answer, with nothing picked.
+    <button class="primary" on.click={if event.click_count > 1 { event.prevent_default() }}>
+      "Mark it"
+    </button>
     if interview.is_filled_in {
       <button type="button" class="ghost" on.click={interview.reset_draft()}>"Clear"</button>
     }
