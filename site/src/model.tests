@@ -78,9 +78,9 @@ fn any_part(edit rng: Rng, topic: Topic, length: Int) -> Part {
   Part { from, to: from + 1 + rng.below(length - from), text }
 }
 
-type Change = add | move | remove | correct | resize
+type Change = add | move | remove | correct | resize | clear | go_on_plainly
 
-// Makes one change, both on the page and in the model.
+// Makes one change, both on the page and in the model. The last two leave the model as it was.
 fn make(change: Change, tab: BrowserTab, edit road: List<Meter>, edit rng: Rng) {
   topic = Topic.all[rng.below(4)]
   part = any_part(edit rng, topic, road.size)
@@ -120,6 +120,16 @@ fn make(change: Change, tab: BrowserTab, edit road: List<Meter>, edit rng: Rng) 
       tab.type("Length in meters", "{length}")
       tab.press("tab")
       road = List.filled_by(length, at => road.get(at) else blank_meter())
+    }
+    :clear => {
+      tab.click(topic.step)
+      fill_in(tab, part.text, part.from, part.to)
+      tab.click("Clear")
+    }
+    :go_on_plainly => for asked in [Topic.sight, :water] {
+      tab.click(asked.step)
+      tab.click(asked.blank)
+      tab.click("Go on")
     }
   }
 }
