@@ -39,3 +39,13 @@ test "the longest road, with two hundred stretches, loads and takes a mark" {
   mark(tab, "Track", 99_999, 100_000)
   expect tab.is_visible("Stretch 201, 99,999–100,000 m")
 }
+
+test "after a reload from far down a long step, a button can be scrolled to and pressed" {
+  tab = open_at("My road")
+  tab.click("Your labels")
+  tab.scroll_by(css("#step-heading"), 0.0, 500.0)
+  tab.reload()
+  expect tab.bounding_box("Practice road").y < 0.0
+  tab.click("Practice road")
+  expect tab.is_visible("See it finished")
+}
