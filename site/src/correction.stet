@@ -22,7 +22,7 @@ pub view Correction(stretch: Stretch, on.close) {
   task keep_corrections {
     run while @corrected != desk.current.survey
 
-    await losses.ask_before_leaving()
+    losses.ask_before_leaving()
   }
 
   fn pick(topic: Topic, answer: Answer?) {

@@ -62,7 +62,7 @@ pub live can_redo = @histories[Int(@sheet)].can_redo()
 task keep_refused_save {
   run while @practice_slot.has_failed or @own_slot.has_failed
 
-  await losses.ask_before_leaving()
+  losses.ask_before_leaving()
 }
 
 // Returns false, and changes nothing, if another tab had got there first.

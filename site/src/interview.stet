@@ -25,7 +25,7 @@ live is_unmarked = @is_filled_in and not @entry.is_nothing_to_mark()
 task keep_entry {
   run while @is_unmarked
 
-  await losses.ask_before_leaving()
+  losses.ask_before_leaving()
 }
 
 // A problem isn't pointed out until she has tried to mark the answer.

@@ -83,7 +83,7 @@ view OwnRoad() {
   task keep_typing {
     run while @is_typing
 
-    await losses.ask_before_leaving()
+    losses.ask_before_leaving()
   }
 
   <form
