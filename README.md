@@ -51,7 +51,7 @@ The page's own labeling guide is the project's sample guide. It's in OpenStreetM
 | What she's given to change is what she said. | A lane's marks match her answers and leave none out. A correction begins with the stretch's answer, or with none just if that varies. A part that's offered for marking has no answer to that question yet. | That a part is offered at all, and how all of these are drawn. |
 | Whatever is in doubt is asked about. | Each unknown kind or surface, hidden part and water crossing has its question, in the road's order. No question covers a meter that it doesn't apply to. | Their wording, and that each is asked just once. |
 | A drag always picks a part that can be marked. | The part that's worked out for a drag or a handle is on the road, and at least 1 m long. | That it's where she dragged, and that the page fills it in. |
-| Going on with no distances, or pressing Clear, never changes a mark. | Moving to the next step and clearing an answer save nothing. What counts as nothing to mark is never a hidden part, a crossing, an opened mark or an answer with a distance. | That the buttons do only that, and that any other answer is kept, marked or reported. |
+| Going on with no distances, or pressing Clear, never changes a mark. | Moving to the next step and clearing an answer save nothing, by Stet's experimental model of a page. What counts as nothing to mark is never a hidden part, a crossing, an opened mark or an answer with a distance. | That the buttons do only that, and that any other answer is kept, marked or reported. |
 
 Two claims in site/src/app.stet cover every control, and rest on Stet's experimental model of a page. **Start over** only ever follows a yes in a dialog, and only the desk writes to storage. That no other control clears a road is only tested.
 
@@ -73,4 +73,5 @@ It uses Stet's look, icons, tabs, dialog, toasts, tooltips, shortcuts, range_sli
 - **extra/data_table:** the stretches are a short list whose order is the road's, so there's nothing to sort, filter or page.
 - **extra/code_view:** each label has its reason beside it, which a block of code has no place for.
 - **extra/zoomable:** dragging the picture already picks a span. For a short bridge on a long road, type the distances.
+- **router:** it can ask before she leaves, but it also holds the page at its old scroll position after a reload, even when that's out of reach.
 - **extra/panes:** its dividers work in pixels, and the strip's handles work in meters.
