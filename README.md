@@ -9,9 +9,9 @@ It's a web page with no server, written in Stet. Stet's pages are experimental, 
 
 ## Using it
 
-1. Begin on the **practice road**, which has a picture to read and can check your answers. Or choose **My road**, give its length and landmarks, and the strip sketches it as you answer.
-2. Answer four questions: its kind, where it's hidden, its surface, and where it crosses water. Pick what you see, say where it starts and stops by dragging or typing, and press **Mark it**. If nothing is hidden, or there's no water, just go on.
-3. In **Your labels**, copy each stretch's labels and the questions.
+1. Begin on the **practice road**, which has a picture to read and can check your answers. Or choose **My road**, give its length and landmarks, and the strip sketches it as you answer. If you have your traced line as GeoJSON or GPX, press **Open my line**, and the page measures and draws it.
+2. Answer four questions: its kind, where it's hidden, its surface, and where it crosses water. Pick what you see, say where it starts and stops by dragging or typing, or with a line open by pasting a place, and press **Mark it**. If nothing is hidden, or there's no water, just go on.
+3. In **Your labels**, copy each stretch's labels and the questions. With a line open, **Download my line** gives it back split and labeled.
 
 To take back an answer that isn't marked yet, press **Clear**. To change one that is, press it on the strip, press **Correct** on a stretch, or undo. Both roads are saved in your browser, which asks before you leave with anything unsaved. Undo lasts until you reload, or until another tab changes that road.
 
@@ -31,10 +31,22 @@ The page's own labeling guide is the project's sample guide. It's in OpenStreetM
 - **In plain view** or **No water**, with both distances blank and no mark opened, leaves nothing to mark. She can go on, use a tab or reload with no warning, and her earlier marks stay. Any text in either distance, even if it isn't a number, makes it an answer like the others. **Mark it** always needs distances.
 - **Clear** shows while a new answer is partly filled in. It unpicks the answer and puts back the distances that were offered, with no warning. An opened mark has **Cancel** instead.
 - A drag lands on round numbers, or on an earlier edge that's close. If both its ends would land on the same distance, it gives the nearest whole meters instead, and at least 1 m. A handle stops a meter short of the other one. A click picks nothing.
+- A mark or a stretch that's too thin to press is widened on the strip to at least 12 pixels, about its middle. It takes the room from blank road, or from a neighbor that has more than it needs, and never moves off its own place.
 - A double click on **Mark it** counts as one press.
 - In a window that's at least 768 pixels wide, warnings show at the top left, away from the question. In a narrower one they're at the foot.
 - The practice coach accepts an edge that's up to 20 m out, even if this puts a surface on ground under the trees. It checks each question by itself.
 - Two saves from two tabs within a few milliseconds may lose one, with no warning, since a browser has no lock on its storage.
+
+### With her line open
+
+- **What's read.** GeoJSON's LineStrings and MultiLineStrings, bare or in features, and GPX's track segments and routes, in the file's order. Lines that each begin exactly where the one before ends are one line, with the shared point once. All else is ignored, including heights, labels, a line with no points and a GeometryCollection. The file's contents decide its format, and not its name.
+- **What's refused.** A file that's unreadable, or has no line, separate lines, an impossible coordinate, over 10,000 points once it's joined, a step across the 180th meridian, or a length that isn't 1 m to 100 km. She's told which, and nothing changes. A step crosses that meridian if its longitudes are over 180° apart.
+- **Its length** is great-circle, on a sphere of radius 6,371,000 m, to the nearest meter. It's the road's length, and can't be typed over. Her answers are treated as with any new length.
+- **It's saved with the road.** Opening a line, which replaces any that's open, is one step to undo. So is **Remove my line**, which keeps her answers and length. **Start over** clears it.
+- **Its shape** is drawn beside the strip, or under it in a narrow window, with north up.
+- **A pasted place** is "latitude, longitude". It gives the distance of the nearest spot on the line, to the nearest meter, and the earliest on a tie. One that's over 50 m from the line is refused. A number such as "1,200" is still a distance.
+- **The download** has one LineString for each stretch, with just that stretch's labels. A split uses the first of her points whose distance rounds to that meter. Failing that, it adds a point in proportion by latitude and longitude, to seven decimals. The last piece always runs to her last point. She's told that the file replaces her traced line, and mustn't be uploaded beside it.
+- **Each question** for someone local gives the place of its middle, to five decimals.
 
 ## Its rules
 
