@@ -67,7 +67,7 @@ button.bar:hover { filter: brightness(1.08); }
 /* A bar drops the words that it has no room for. Its tooltip still has them. */
 @container (max-width: 9rem) { .bar small { position: absolute; opacity: 0; } }
 @container (max-width: 3.5rem) { .mark span { font-size: 0; } .mark span::first-letter { font-size: 0.78rem; } }
-@container (max-width: 0.75rem) { .bar span { opacity: 0; } }
+@container (max-width: 0.85rem) { .bar span { opacity: 0; } }
 
 @media (max-width: 40rem) {
   .strip { grid-template-columns: 0 minmax(0, 1fr); row-gap: 1px; }

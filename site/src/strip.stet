@@ -4,17 +4,37 @@ import ./interview
 import ./picking { DragArea, Handles }
 import ./picture/picture { Picture }
 import ./rules/answers { Answer, Topic }
+import ./rules/bars { Bar }
 import ./rules/guide { Stretch }
 import ./rules/practice
 import ./rules/road { meters, span_text }
 import ./rules/ruler
+import ./rules/runs { Run }
 import ./rules/survey { Mark }
+import ./viewport
 import ./wording
 
 fn percent(distance: Int) -> F64 { F64(distance) * 100.0 / F64(desk.length) }
 
+// A bar has to be 12 pixels wide to press, and this leaves a little to spare.
+const least_pixels = 13
+
+// What the style sheets leave for a lane, or a little less. It isn't measured, since every page
+// test would then need Chromium, where they take fifty times as long.
+live lane_pixels = max(min(viewport.width, 1248) - if viewport.width <= 640 { 75 } else { 180 }, 1)
+
+// Bars are laid out in millimeters, since on a short road a meter is many pixels.
+fn bars_for<T>(runs: [Run<T>]) -> List<Bar> {
+  exact = runs.map(run => Bar { left: run.from * 1000, right: run.to * 1000 })
+  length = desk.length * 1000
+  bars.widened(exact, length, (length * least_pixels).ceil_div(@lane_pixels))
+}
+
+fn bar_percent(millimeters: Int) -> F64 { percent(millimeters) / 1000.0 }
+
 pub view Strip() {
   live is_asking = interview.step is :ask(_)
+  live stretch_bars = bars_for(desk.stretches)
 
   <section class="strip" aria-label="The road">
     <div class="ends">
@@ -32,7 +52,7 @@ pub view Strip() {
     <span class="lane-name outcome">"Stretches"</span>
     <div class="lane outcome">
       for i, stretch in desk.stretches key stretch.from {
-        <StretchBar number={i + 1} stretch={stretch}/>
+        <StretchBar number={i + 1} stretch={stretch} bar={@stretch_bars[i]}/>
       }
     </div>
     <div class="legend">
@@ -75,16 +95,18 @@ view Scene(is_asking: Bool) {
 
 view Lane(topic: Topic) {
   live is_asked = interview.step == :ask(topic)
+  live marks = desk.current.survey.marks(topic)
+  live mark_bars = bars_for(@marks)
 
   <span class="lane-name" class.asked={@is_asked}>{wording.topic_name(topic)}</span>
   <div class="lane lane-{topic.name}" class.asked={@is_asked}>
     if @is_asked { <DragArea/> }
-    for mark in desk.current.survey.marks(topic) key mark.from { <MarkBar mark={mark}/> }
+    for i, mark in @marks key mark.from { <MarkBar mark={mark} bar={@mark_bars[i]}/> }
     if topic == :surface { <UnseenParts/> }
   </div>
 }
 
-view MarkBar(mark: Mark) {
+view MarkBar(mark: Mark, bar: Bar) {
   description = "{wording.name(mark.value)}, {span_text(mark.from, mark.to)}"
 
   <button
@@ -92,8 +114,8 @@ view MarkBar(mark: Mark) {
     class="bar mark plain"
     aria-label={description}
     data-tip={description}
-    style.left="{percent(mark.from)}%"
-    style.width="{percent(mark.to - mark.from)}%"
+    style.left="{bar_percent(bar.left)}%"
+    style.width="{bar_percent(bar.width())}%"
     style.background-color={color(mark.value)}
     class.open={interview.entry.replaces == mark}
     on.click={interview.reopen(mark)}
@@ -119,7 +141,7 @@ view UnseenParts() {
   }
 }
 
-view StretchBar(number: Int, stretch: Stretch) {
+view StretchBar(number: Int, stretch: Stretch, bar: Bar) {
   fn show_labels() {
     interview.go_to(:labels)
     Window.focus("stretch-{number}")
@@ -133,8 +155,8 @@ view StretchBar(number: Int, stretch: Stretch) {
     class.guessed={guide.is_guess(stretch)}
     aria-label={description}
     data-tip={description}
-    style.left="{percent(stretch.from)}%"
-    style.width="{percent(stretch.to - stretch.from)}%"
+    style.left="{bar_percent(bar.left)}%"
+    style.width="{bar_percent(bar.width())}%"
     on.click={show_labels()}
   >
     <span>"{number}"</span>

@@ -1,5 +1,5 @@
 import test_tabs { BrowserTab, css }
-import ./steps { fill_in, mark, open_answered, open_at }
+import ./steps { fill_in, mark, open_answered, open_at, open_own_road, span }
 
 with test_tabs
 
@@ -35,4 +35,50 @@ test "her sketch has the kind, the surface and the shadow that she marked" {
   expect tab.count(css(".picture .way-track.surface-unpaved")) == 1
   expect tab.count(css(".picture .way-unsure.surface-unsure")) == 1
   expect drawn(tab, ".picture .gloom", 1000.0) == ["700-850"]
+}
+
+fn press_beside_middle(tab: BrowserTab, target: Str, pixels: F64) {
+  box = tab.bounding_box(target)
+  tab.point_at(target, box.width / 2.0 + pixels, box.height / 2.0)
+  tab.pointer_down()
+  tab.pointer_up()
+}
+
+test "a 12 m bridge in 6,200 m can be pressed 5 pixels to either side of its middle" {
+  set_time_limit(120s)
+  tab = open_own_road(6200)
+  tab.resize(1280, 800)
+  tab.click("4. Water")
+  mark(tab, "Bridge", 1490, 1502)
+  for selector in [".mark", ".piece:nth-child(2)"] {
+    expect drawn(tab, selector, 6200.0) == ["1458-1534"]
+  }
+
+  pixels = each(-5.0, 5.0)
+  press_beside_middle(tab, "Bridge, 1,490–1,502 m", pixels)
+  expect tab.is_visible("Save change") and span(tab) == "1490 to 1502"
+  press_beside_middle(tab, "Stretch 2, 1,490–1,502 m", pixels)
+  expect tab.is_focused(css("#stretch-2"))
+}
+
+test "in any window, thin bars at the ends and side by side get 12 pixels, and none is covered" {
+  set_time_limit(120s)
+  tab = open_own_road(6200)
+  tab.click("4. Water")
+  for (choice, from, to) in [
+    ("Ford", 0, 5), ("Bridge", 1490, 1502), ("Ford", 1502, 1510), ("Guess", 6199, 6200),
+  ] {
+    mark(tab, choice, from, to)
+  }
+
+  for width in [320, 640, 641, 900, 1280, 1920] {
+    tab.resize(width, 800)
+    for selector in [".mark", ".piece"] {
+      boxes = tab.bounding_boxes(css(selector))
+      expect boxes.all(box => box.width >= 12.0) and boxes.count(box => box.width < 16.0) == 4
+      for i in 1..boxes.size {
+        expect boxes[i - 1].x + boxes[i - 1].width < boxes[i].x + 0.1
+      }
+    }
+  }
 }

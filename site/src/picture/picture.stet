@@ -1,19 +1,11 @@
 // Draws a survey as the road would look from above.
 import ../rules/answers { Answer, Seen, Sight, Surface, Water, Way }
 import ../rules/survey { Survey }
+import ../viewport
 import ./scenery { Band, band_of, height, road_y, stream_points }
 
 // A narrow window gets a narrower drawing, so that what's in it stays large enough to make out.
-fn fitting_width() -> F64 { (F64(Window.size().0) * 1.3).clamp(520.0, 1200.0) }
-
-var width = fitting_width()
-
-task follow_window {
-  loop {
-    await Window.wait_for(["resize"])
-    @width = fitting_width()
-  }
-}
+live width = (F64(viewport.width) * 1.3).clamp(520.0, 1200.0)
 
 pub view Picture(survey: Survey, description: Str, has_homes_at_ends: Bool = false) {
   live scale = @width / F64(survey.length())
