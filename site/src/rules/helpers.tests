@@ -1,4 +1,6 @@
 import ./answers { Answer }
+import ./line { Line }
+import ./place { Place }
 import ./survey { Mark, Survey }
 
 pub fn mark(from: Size, to: Size, answer: Answer) -> Mark { Mark { from, to, value: answer } }
@@ -16,4 +18,24 @@ pub data Stroke { from: Point, to: Point, answer: Answer }
 
 pub fn drawn_survey(strokes: [Stroke]) -> Survey {
   survey_of(short_road, strokes.map(stroke => mark(stroke.from, stroke.to, stroke.answer)))
+}
+
+// Points are written as in GeoJSON, with the longitude first.
+pub type Pair = (F64, F64)
+
+pub fn pairs(places: [Place]) -> List<Pair> { places.map(place => (place.longitude, place.latitude)) }
+
+pub fn line_of(points: [Pair]) -> Line {
+  Line(points.map(((longitude, latitude)) => Place { longitude, latitude }))
+}
+
+// It runs 500.09 m east and then north, 800.31 m in all.
+pub fn line_a() -> Line { line_of([(30.06, -1.95), (30.0645, -1.95), (30.0645, -1.9473)]) }
+
+pub fn equator(count: Size) -> List<Pair> {
+  List.filled_by(count, i => ((30.0 + F64(i) * 0.00008).round_to(5), 0.0))
+}
+
+pub fn line_string(coordinates: Str) -> Text {
+  `{"type":"LineString","coordinates":` + coordinates + "}"
 }

@@ -1,0 +1,56 @@
+// The line that she traced, and how far along it each of her points is.
+import ./place { Place }
+import ./road { Length }
+
+const most_points = 10_000
+
+pub table Refusal  | reason: Str {
+  unreadable       | "It can’t be read as GeoJSON or GPX."
+  no_line          | "It has no line in it."
+  separate_lines   | "It has separate lines. Each has to begin exactly where the one before ends."
+  impossible_place | "It has an impossible coordinate. Latitudes go to 90, and longitudes to 180."
+  too_many_points  | "Its line has over 10,000 points."
+  crosses_meridian | "Its line steps across the 180th meridian."
+  too_short        | "Its line is under 1 m long."
+  too_long         | "Its line is over 100,000 m long."
+}
+
+// `distances` has the meters from the start to each point, and `length` is the last, rounded.
+pub type Line {
+  pub readonly points: List<Place>,
+  distances: List<F64>,
+  pub readonly length: Length,
+}
+  claim 2 <= @points.size <= most_points and @distances.size == @points.size
+
+fn whole_meters(distance: F64) -> Int { distance.round().to_int() else panic("it's finite") }
+
+pub fn Line.new(take points: List<Place>) -> Line fails Refusal {
+  claim if succeeds { identical(result.points, old points) }
+
+  if points.size < 2 { fail Refusal.no_line }
+  if points.size > most_points { fail Refusal.too_many_points }
+  var distances: List<F64> = [0.0]
+  for i in 1..points.size {
+    (before, point) = (points[i - 1], points[i])
+    if (point.longitude - before.longitude).abs() > 180.0 { fail Refusal.crosses_meridian }
+    distances.push(distances[i - 1] + before.distance_to(point))
+  }
+
+  total = whole_meters(distances[distances.size - 1])
+  length = Length.of(total) else fail if total < 1 { Refusal.too_short } else { Refusal.too_long }
+  Line { points, distances, length }
+}
+
+// Lines that each begin exactly where the one before ends are one, with each shared point once.
+pub fn joined(parts: [List<Place>]) -> Line fails Refusal {
+  var points = List<Place>()
+  for part in parts {
+    first = part.first() else continue
+    if points.is_empty() { points.push(first) }
+    if first != points[points.size - 1] { fail Refusal.separate_lines }
+    points.extend(part[1..])
+  }
+
+  Line(points)
+}

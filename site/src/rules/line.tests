@@ -1,0 +1,26 @@
+import ./helpers { equator, line_a, line_of }
+
+test "distances are great-circle" {
+  expect line_a().distances.map(distance => distance.to_fixed(2)) == ["0.00", "500.09", "800.31"]
+  expect line_a().length == 800
+  expect line_of([(10.0, 60.0), (10.01, 60.0)]).length == 556
+
+  // Over the pole it's 22,239 m, and around it would be half as far again.
+  expect line_of([(-90.0, 89.9), (90.0, 89.9)]).length == 22_239
+}
+
+// A degree along the equator is 111,194.93 m.
+fn eastward(meters: F64) -> Line { line_of([(0.0, 0.0), (meters / 111_194.926_645, 0.0)]) }
+
+test "a line is from 1 m to 100 km long, to the nearest meter" {
+  expect eastward(0.49) fails Refusal.too_short
+  expect eastward(0.51).length == 1
+  expect eastward(100_000.49).length == 100_000
+  expect eastward(100_000.51) fails Refusal.too_long
+}
+
+test "a line has at most 10,000 points, and a shared one counts once" {
+  points = line_of(equator(10_000)).points
+  expect joined([copy points[..5001], copy points[5000..]]).length == 88_947
+  expect line_of(equator(10_001)) fails Refusal.too_many_points
+}

@@ -1,0 +1,87 @@
+// Reads her line from a GeoJSON or GPX file.
+import json { Node }
+import xml
+import ./line { Line, Refusal }
+import ./place { Place, place_at }
+
+type Parts = List<List<Place>>
+
+pub fn line_in(file: [u8]) -> Line fails Refusal {
+  // Names are ignored, so it doesn't matter if an older encoding has garbled one.
+  whole = file.utf8_lossy()
+  text = (whole.strip_prefix("\u{FEFF}") else whole).trim()
+  parts = (if text.starts_with("<") { gpx_parts(text) } else { geojson_parts(text) }) catch e {
+    fail match e {
+      Refusal(refusal) => refusal
+      else => Refusal.unreadable
+    }
+  }
+
+  line.joined(parts)
+}
+
+fn checked_place(longitude: F64?, latitude: F64?) -> Place {
+  (some(east), some(north)) = (longitude, latitude) else fail Refusal.impossible_place
+  place_at(east, north) else fail Refusal.impossible_place
+}
+
+fn geojson_parts(text: Str) -> Parts {
+  // Labels are ignored too, even one that's given twice.
+  document = json.parse_with(text, json.Options { allow_duplicates: true, keep_deeper_raw: true })
+  if document.at("type").as_text() != "FeatureCollection" { return parts_in(document.root()) }
+  var parts = Parts()
+  for feature in document.at("features").items() { parts.append(parts_in(feature)) }
+  parts
+}
+
+// `object` is a feature, or a bare geometry.
+fn parts_in(object: Node) -> Parts {
+  geometry = if object.at("type").as_text() == "Feature" { object.at("geometry") } else { object }
+  var parts = Parts()
+  match geometry.at("type").as_text() {
+    some("LineString") => parts.push(places_in(geometry.at("coordinates")))
+    some("MultiLineString") => for positions in geometry.at("coordinates").items() {
+      parts.push(places_in(positions))
+    }
+    else => {}
+  }
+
+  parts
+}
+
+fn places_in(positions: Node) -> List<Place> {
+  var places = List<Place>()
+  for position in positions.items() {
+    places.push(checked_place(position.item(0).as_float(), position.item(1).as_float()))
+  }
+
+  places
+}
+
+fn degrees(tag: xml.StartTag, name: Str) -> F64? {
+  given = try tag.attributes.first_where(it => it.name == name and it.prefix.is_empty())
+  given.value.trim().to_float()
+}
+
+// An element counts only in its own place, so that nothing in an extension is taken for a point.
+fn gpx_parts(text: Str) -> Parts {
+  var parts = Parts(), path = List<Text>()
+  for event in xml.read_all(text, xml.Limits {}) {
+    match event {
+      :open(tag) => {
+        path.push(tag.name)
+        match path[..] {
+          ["gpx", "trk", "trkseg"] | ["gpx", "rte"] => parts.push([])
+          ["gpx", "trk", "trkseg", "trkpt"] | ["gpx", "rte", "rtept"] =>
+            parts[parts.size - 1].push(checked_place(degrees(tag, "lon"), degrees(tag, "lat")))
+          ["gpx", ..] => {}
+          else => fail Refusal.unreadable
+        }
+      }
+      :close => _ = path.pop()
+      :text(_) => {}
+    }
+  }
+
+  parts
+}

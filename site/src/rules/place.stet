@@ -1,0 +1,25 @@
+// A place on the earth, which is taken to be a sphere.
+
+const earth_radius = 6_371_000.0
+
+// Both are in degrees.
+pub data Place { longitude: F64, latitude: F64 }
+  where -180.0 <= longitude <= 180.0 and -90.0 <= latitude <= 90.0
+
+// This is none if there's no such place.
+pub fn place_at(longitude: F64, latitude: F64) -> Place? {
+  if not (-180.0 <= longitude <= 180.0 and -90.0 <= latitude <= 90.0) { return none }
+  Place { longitude, latitude }
+}
+
+fn haversine(degrees: F64) -> F64 { (degrees.to_radians() / 2.0).sin().powi(2) }
+
+// The great-circle distance, in meters.
+pub fn Place.distance_to(self, other: Place) -> F64 {
+  narrowing = @latitude.to_radians().cos() * other.latitude.to_radians().cos()
+  half_chord_squared =
+    haversine(other.latitude - @latitude) + narrowing * haversine(other.longitude - @longitude)
+
+  // Rounding can take opposite sides of the earth a hair past 1, which has no arcsine.
+  2.0 * earth_radius * min(half_chord_squared, 1.0).sqrt().asin()
+}
