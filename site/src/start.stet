@@ -1,11 +1,13 @@
 // The first step, which introduces the practice road or asks about her own.
 import icons { Icon }
+import uploads { FileButton }
 import widgets/dialog
 import ./desk
 import ./interview
 import ./losses { warn }
+import ./rules/line_file
 import ./rules/practice
-import ./rules/road { Length, longest, meters }
+import ./rules/road { Length, Road, longest, meters }
 
 pub view Start() {
   match desk.sheet {
@@ -42,10 +44,59 @@ view Introduction() {
   </div>
 }
 
-fn set_length(length: Length) {
+// Makes a change that gives the road this length, and tells her if that costs her any answers.
+fn change_length(length: Length, make_change: fn(edit Road)) {
   loses_answers = desk.current.survey.has_answers_past(length)
-  if desk.change(it => it.survey.resize(length)) and loses_answers {
+  if desk.change(make_change) and loses_answers {
     warn("Your answers past {meters(length)} were dropped. Undo brings them back.")
+  }
+}
+
+fn open_line(name: Str, contents: [u8]) {
+  // A file that's refused changes nothing.
+  claim before desk.change(_) { line_file.line_in returned _ }
+
+  traced = line_file.line_in(contents) catch refusal {
+    return warn("{name} wasn’t opened. {refusal.reason}")
+  }
+
+  change_length(traced.length, it => it = it.with_line(traced))
+}
+
+action open_file(file: File) {
+  queue if running
+
+  name = Files.name(file)
+  contents = await Files.read_bytes(file)
+    else return warn("{name} wasn’t opened. It couldn’t be read from your device.")
+
+  // A slow file mustn't land on the practice road.
+  if desk.sheet != :own { return warn("{name} wasn’t opened, since you left My road.") }
+  open_line(name, contents)
+}
+
+view LineButtons() {
+  <FileButton
+    id="open-line"
+    accept=".geojson,.json,.gpx"
+    multiple={false}
+    on.files={for file in value { open_file(file) }}
+  >
+    <Icon name={icons.folder_open}/>"Open my line"
+  </FileButton>
+  if desk.current.line is none {
+    <span class="muted">"A GeoJSON or GPX file from your editor"</span>
+  } else {
+    <button
+      type="button"
+      class="ghost"
+      on.click={
+        desk.change(it => it.line = none)
+        Window.focus("open-line")
+      }
+    >
+      "Remove my line"
+    </button>
   }
 }
 
@@ -61,7 +112,7 @@ view LengthField() {
 
   fn use_typed() {
     if @typed is some(length) {
-      set_length(length)
+      change_length(length, it => it.survey.resize(length))
       @typed = Length.of(desk.length)
     } else {
       warn(
@@ -86,18 +137,13 @@ view OwnRoad() {
     losses.ask_before_leaving()
   }
 
-  <form
-    class="stack prose"
-    on.input={@is_typing = true}
-    on.focusout={@is_typing = false}
-    on.submit={interview.go_on()}
-  >
+  <form class="stack prose" on.submit={interview.go_on()}>
     <h2 id="step-heading" tabindex="-1">"Which road did you trace?"</h2>
     <p>
       "Keep your imagery open beside this page. The strip above is a sketch, and fills in as you "
       "answer. Name landmarks that someone local would know."
     </p>
-    <div class="fields">
+    <div class="fields" on.input={@is_typing = true} on.focusout={@is_typing = false}>
       <label>
         "Name"
         <input
@@ -106,7 +152,11 @@ view OwnRoad() {
           on.change={desk.change(it => it.name = value)}
         />
       </label>
-      <LengthField/>
+      if desk.current.line is none {
+        <LengthField/>
+      } else {
+        <label>"Length in meters" <input readonly value="{desk.length}"/></label>
+      }
       <label>
         "Landmark at the start"
         <input
@@ -126,6 +176,7 @@ view OwnRoad() {
     </div>
     <div class="row">
       <button class="primary">"Start labeling" <Icon name={icons.arrow_right}/></button>
+      <LineButtons/>
     </div>
   </form>
 }

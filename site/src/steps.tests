@@ -1,5 +1,6 @@
 // What the page tests do again and again.
 import test_tabs { BrowserTab, css, open_tab }
+import ./rules/helpers { line_string }
 
 pub fn open_at(step: Str) -> BrowserTab {
   tab = open_tab("/")
@@ -39,6 +40,34 @@ pub fn stretches(tab: BrowserTab) -> List<Text> {
   List.filled_by(tab.count(css(".stretch")), i => {
     tab.texts(css("#stretch-{i + 1} h3, #stretch-{i + 1} code")).join(" ")
   })
+}
+
+pub fn open_file(tab: BrowserTab, contents: Str) {
+  tab.add_file("traced", "application/octet-stream", contents.bytes)
+  tab.type(css("input[type=file]"), "traced")
+}
+
+pub const line_a_points = "[[30.06,-1.95],[30.0645,-1.95],[30.0645,-1.9473]]"
+
+pub fn open_line_a() -> BrowserTab {
+  tab = open_at("My road")
+  open_file(tab, line_string(line_a_points))
+  tab
+}
+
+pub fn open_line_a_answered() -> BrowserTab {
+  tab = open_line_a()
+  tab.click("1. Kind")
+  mark(tab, "Road", 0, 500)
+  mark(tab, "Track", 500, 800)
+  tab.click("2. Hidden")
+  mark(tab, "Trees", 600, 700)
+  tab.click("3. Surface")
+  mark(tab, "Unpaved", 0, 800)
+  tab.click("4. Water")
+  mark(tab, "Ford", 200, 220)
+  tab.click("Your labels")
+  tab
 }
 
 // The road in the brief, which turns into a track, crosses a stream and vanishes.

@@ -1,5 +1,6 @@
 // The line that she traced, and how far along it each of her points is.
-import ./place { Place }
+import json { Json }
+import ./place { Place, place_at }
 import ./road { Length }
 
 const most_points = 10_000
@@ -22,6 +23,19 @@ pub type Line {
   pub readonly length: Length,
 }
   claim 2 <= @points.size <= most_points and @distances.size == @points.size
+
+// Only the points are saved. They're checked and measured again as they're read.
+pub Line is StandIn {
+  fn stand_in(self) -> List<(F64, F64)> { @points.map(point => (point.longitude, point.latitude)) }
+
+  fn from_stand_in(take pairs: List<(F64, F64)>) -> Line? {
+    var points = List<Place>()
+    for (longitude, latitude) in pairs { points.push(try place_at(longitude, latitude)) }
+    some(Line(points)) catch _ { none }
+  }
+}
+
+pub Line is Json
 
 fn whole_meters(distance: F64) -> Int { distance.round().to_int() else panic("it's finite") }
 

@@ -1,8 +1,10 @@
 // A road with its names, and the texts about it that a volunteer passes on.
 import json { Json }
 import unicode
+import ./answers { Seen }
 import ./doubts
 import ./guide { Stretch }
+import ./line { Line }
 import ./survey { Survey }
 
 pub const longest = 100_000
@@ -10,8 +12,31 @@ pub const longest = 100_000
 pub type Length = Int where 1 <= it <= longest, "Give a whole number of meters, from 1 to 100,000."
 
 // `start` and `end` are landmarks. Any of the three names may be left blank.
-pub data Road is Json { name: Text = "", start: Text = "", end: Text = "", survey: Survey }
+// The line is frozen so that the steps of her undo can share it.
+pub data Road is Json {
+  name: Text = "",
+  start: Text = "",
+  end: Text = "",
+  survey: Survey,
+  line: Frozen<Line>? = none,
+}
   where 1 <= survey.seen.length <= longest
+    and (line is not some(traced) or traced.length == survey.seen.length)
+
+// Gives the road its line's length. Her answers are treated as with any new length.
+pub fn Road.with_line(self, take traced: Line) -> Road {
+  claim result.line is some(opened) and identical(opened.value, old traced)
+  claim result.survey.length() == old traced.length
+  claim every meter in 0..result.survey.length() {
+    result.survey.seen.at(meter) == some(@survey.seen.at(meter) else Seen {})
+  }
+
+  claim result.name == @name and result.start == @start and result.end == @end
+
+  var survey = copy @survey
+  survey.resize(traced.length)
+  Road { ..self, survey, line: Frozen.of(traced) }
+}
 
 fn or_else(name: Str, fallback: Str) -> Text {
   trimmed = unicode.trim(name)

@@ -1,4 +1,4 @@
-import ./helpers { Stroke, drawn_survey, mark, survey_of }
+import ./helpers { Stroke, drawn_survey, line_a, mark, survey_of }
 
 fn mill_lane() -> Road {
   survey = survey_of(1500, [
@@ -112,4 +112,14 @@ test "a saved road of any size is soon used or turned down" {
   length = 2.pow(each(1..=56))
   road = saved(length, [(0, length / 2, "road"), (length / 2, length, "track")])
   expect (road is not none) == (length <= 100_000)
+}
+
+test "a saved line is used only if it could be opened, and is as long as its road" {
+  road = Road { survey: Survey(1000) }.with_line(line_a())
+  text = json.encode(road)
+  expect text.contains(`"line":[[30.06,-1.95],[30.0645,-1.95],[30.0645,-1.9473]]`)
+  expect json.try_decode<Road>(text) == road
+  for (good, bad) in [("-1.9473", "-1.947"), ("-1.9473", "-91"), (":800", ":801")] {
+    expect json.try_decode<Road>(text.replace(good, bad)) is none
+  }
 }

@@ -1,0 +1,136 @@
+// Opening her line, and taking it away again.
+import test_tabs { BrowserTab, css }
+import ./rules/helpers { line_string }
+import ./steps {
+  lane, line_a_points, mark, messages, open_at, open_file, open_line_a, open_line_a_answered,
+  stretches,
+}
+
+with test_tabs
+
+fn length(tab: BrowserTab) -> Text { tab.texts(css(".ends b"))[1] }
+
+fn has_line(tab: BrowserTab) -> Bool {
+  tab.click("The road")
+  is_locked = tab.attribute("Length in meters", "readonly") is not none
+  expect tab.is_visible("Remove my line") == is_locked
+  is_locked
+}
+
+test "her line gives the road its length, is saved, and is one step to undo" {
+  tab = open_line_a()
+  expect length(tab) == "800 m" and tab.value("Length in meters") == "800"
+  expect has_line(tab) and messages(tab).is_empty()
+  tab.click("Undo")
+  expect length(tab) == "1,000 m" and not has_line(tab) and tab.is_disabled("Undo")
+  tab.click("Redo")
+  tab.reload()
+  expect length(tab) == "800 m" and has_line(tab)
+  tab.click("Practice road")
+  expect not tab.is_visible("Open my line")
+}
+
+test "opening a file doesn't count as typing that isn't saved" {
+  tab = open_line_a()
+  tab.reload()
+  expect tab.browser_messages().is_empty()
+}
+
+test "removing her line keeps her answers and length, and is one step to undo" {
+  tab = open_line_a_answered()
+  before = stretches(tab)
+  tab.click("The road")
+  tab.click("Remove my line")
+  expect not has_line(tab) and tab.value("Length in meters") == "800"
+  tab.click("Your labels")
+  expect stretches(tab) == before and before.size == 6
+  tab.click("The road")
+  tab.type("Length in meters", "900")
+  tab.press("tab")
+  expect length(tab) == "900 m"
+  tab.click("Undo")
+  expect not has_line(tab)
+  tab.click("Undo")
+  expect has_line(tab)
+}
+
+test "starting over clears her line" {
+  tab = open_line_a()
+  tab.click("Start over")
+  tab.click("Clear this road")
+  expect length(tab) == "1,000 m" and not has_line(tab)
+}
+
+const short_track = """
+  <gpx version="1.1" xmlns="http://www.topografix.com/GPX/1/1">
+    <wpt lat="61" lon="11"/>
+    <trk><trkseg>
+      <trkpt lat="60" lon="10"><ele>100</ele></trkpt>
+      <trkpt lat="60" lon="10.01"><ele>400</ele></trkpt>
+    </trkseg></trk>
+  </gpx>
+  """
+
+test "a shorter line says what it dropped, and one Undo brings that back" {
+  tab = open_at("My road")
+  tab.click("1. Kind")
+  mark(tab, "Path", 0, 1000)
+  tab.click("4. Water")
+  mark(tab, "Ford", 900, 910)
+  tab.click("The road")
+  open_file(tab, short_track)
+  expect length(tab) == "556 m" and lane(tab, "water").is_empty()
+  expect messages(tab) == ["Your answers past 556 m were dropped. Undo brings them back. ×"]
+  tab.click("Undo")
+  expect length(tab) == "1,000 m" and lane(tab, "water") == ["Ford 900–910 m"] and not has_line(tab)
+}
+
+test "another line replaces the one that's open" {
+  tab = open_line_a()
+  open_file(tab, short_track)
+  expect length(tab) == "556 m" and messages(tab).is_empty()
+  tab.click("Undo")
+  expect length(tab) == "800 m" and has_line(tab)
+}
+
+test "a file that's refused says why, changes nothing and leaves nothing to undo" {
+  tab = open_line_a_answered()
+  tab.click("The road")
+  saved = tab.stored(:unsent, "own-road")
+  apart = `{"type":"MultiLineString","coordinates":[` + line_a_points + ",[[31,-2],[31.01,-2]]]}"
+  (file, reason) = each(
+    ("hello", "It can’t be read as GeoJSON or GPX."),
+    (`{"type":"Point","coordinates":[30,-2]}`, "It has no line in it."),
+    (apart, "It has separate lines."),
+    (line_string("[[30,91],[30,89.9]]"), "It has an impossible coordinate."),
+    (
+      line_string("[[179.999,-16.8],[-179.999,-16.8]]"),
+      "Its line steps across the 180th meridian.",
+    ),
+    (line_string("[[30,0],[30,0]]"), "Its line is under 1 m long."),
+    (line_string("[[0,0],[0.9,0]]"), "Its line is over 100,000 m long."),
+  )
+  open_file(tab, file)
+  expect messages(tab).size == 1 and messages(tab)[0].starts_with("traced wasn’t opened. {reason}")
+  expect tab.stored(:unsent, "own-road") == saved and has_line(tab)
+  tab.click("Undo")
+  expect lane(tab, "water").is_empty() and lane(tab, "surface") == ["Unpaved 0–800 m"]
+}
+
+test "a line that another tab opens shows here, and can't be undone from here" {
+  first = open_at("My road")
+  first.type("Name", "Mill Lane")
+  first.press("tab")
+  _ = open_line_a()
+  expect has_line(first) and first.value("Length in meters") == "800" and first.is_disabled("Undo")
+  expect first.value("Name") == "Mill Lane"
+}
+
+test "a tab that missed another's change doesn't open a line over it" {
+  tab = open_line_a()
+  renamed = (tab.stored(:unsent, "own-road") else "").replace(`"name":""`, `"name":"Mill Lane"`)
+  tab.store(:unsent, "own-road", renamed, is_heard: false)
+  open_file(tab, short_track)
+  expect length(tab) == "800 m" and tab.value("Name") == "Mill Lane"
+  expect tab.has_text(css(".toast"), "Another tab had changed this road")
+}
