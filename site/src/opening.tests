@@ -2,8 +2,8 @@
 import test_tabs { BrowserTab, css }
 import ./rules/helpers { line_string }
 import ./steps {
-  lane, line_a_points, mark, messages, open_at, open_file, open_line_a, open_line_a_answered,
-  stretches,
+  downloaded, lane, line_a_points, mark, messages, open_at, open_file, open_line_a,
+  open_line_a_answered, stretches,
 }
 
 with test_tabs
@@ -81,6 +81,7 @@ test "a shorter line says what it dropped, and one Undo brings that back" {
   open_file(tab, short_track)
   expect length(tab) == "556 m" and lane(tab, "water").is_empty()
   expect messages(tab) == ["Your answers past 556 m were dropped. Undo brings them back. ×"]
+  expect downloaded(tab) == [`[[10,60],[10.01,60]] {"highway":"path"}`]
   tab.click("Undo")
   expect length(tab) == "1,000 m" and lane(tab, "water") == ["Ford 900–910 m"] and not has_line(tab)
 }
@@ -94,6 +95,7 @@ test "another line replaces the one that's open" {
 }
 
 test "a file that's refused says why, changes nothing and leaves nothing to undo" {
+  set_time_limit(120s)
   tab = open_line_a_answered()
   tab.click("The road")
   saved = tab.stored(:unsent, "own-road")

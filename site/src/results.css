@@ -8,6 +8,9 @@ li { margin: 0; padding-block: 0.7rem; border-top: 1px solid var(--border); }
 h2, h3 { margin: 0; }
 h3 { font: 700 0.9rem / 1.5 var(--font-sans); letter-spacing: 0; }
 
+.download { display: flex; flex-wrap: wrap; gap: 0.5rem 0.9rem; align-items: center; }
+.download p { flex: 1 1 16rem; }
+
 .stretch { display: grid; grid-template-columns: 1.7rem 6.5rem minmax(0, 1fr) auto; gap: 0.5rem 0.7rem; align-items: start; }
 .stretch:focus { background: var(--selected); outline: none; }
 .numeral { display: grid; place-items: center; height: 1.7rem; border-radius: 50%; background: var(--sure); color: #fff; font-size: 0.8rem; font-weight: 700; }

@@ -6,6 +6,8 @@ import ./desk
 import ./losses { warn }
 import ./rules/doubts
 import ./rules/guide { Stretch }
+import ./rules/line { Line }
+import ./rules/pieces
 import ./rules/road { labels_text, meters, span_text }
 
 pub view Results() {
@@ -37,10 +39,14 @@ view Stretches() {
       </h2>
       <CopyButton label="Copy all stretches" text={() => desk.current.stretches_text()}/>
     </header>
-    <p class="muted">
-      <span class="splits">{desk.current.splitting_advice()}</span>
-      " Paste the labels into your map editor’s tag box."
-    </p>
+    if desk.current.line is some(traced) {
+      <Download traced={traced.value}/>
+    } else {
+      <p class="muted">
+        <span class="splits">{desk.current.splitting_advice()}</span>
+        " Paste the labels into your map editor’s tag box."
+      </p>
+    }
     <ol tabindex="-1">
       for i, stretch in desk.stretches key stretch.from {
         <StretchRow number={i + 1} stretch={stretch} on.correct={@correcting = stretch}/>
@@ -50,6 +56,24 @@ view Stretches() {
       <Correction stretch={stretch} on.close={@correcting = none}/>
     }
   </section>
+}
+
+view Download(traced: Line) {
+  fn download() {
+    text = pieces.geojson(pieces.split(traced, desk.current.survey))
+    name = "{desk.current.title()}, labeled.geojson"
+    Files.download(Files.from_bytes(name, "application/geo+json", text))
+  }
+
+  <div class="download">
+    <button class="primary" on.click={download()}>
+      <Icon name={icons.download}/>"Download my line"
+    </button>
+    <p>
+      "It’s already split and labeled. "
+      <strong>"The file replaces your traced line, and mustn’t be uploaded beside it."</strong>
+    </p>
+  </div>
 }
 
 view StretchRow(number: Int, stretch: Stretch, on.correct) {

@@ -1,4 +1,5 @@
 // What the page tests do again and again.
+import json
 import test_tabs { BrowserTab, css, open_tab }
 import ./rules/helpers { line_string }
 
@@ -68,6 +69,19 @@ pub fn open_line_a_answered() -> BrowserTab {
   mark(tab, "Ford", 200, 220)
   tab.click("Your labels")
   tab
+}
+
+// Downloads her line, and gives each piece as its coordinates and then its properties.
+pub fn downloaded(tab: BrowserTab) -> List<Text> {
+  tab.click("Your labels")
+  tab.click("Download my line")
+  file = json.parse((tab.downloads().last() else panic("nothing was downloaded")).body)
+  expect file.at("type").text() == "FeatureCollection"
+  file.at("features").list(f: feature => {
+    geometry = feature.at("geometry")
+    expect feature.at("type").text() == "Feature" and geometry.at("type").text() == "LineString"
+    "{geometry.at("coordinates").json()} {feature.at("properties").json()}"
+  })
 }
 
 // The road in the brief, which turns into a track, crosses a stream and vanishes.

@@ -68,3 +68,45 @@ pub fn joined(parts: [List<Place>]) -> Line fails Refusal {
 
   Line(points)
 }
+
+// The place at a distance that's between her point `next` and the one before it.
+fn Line.place_before(self, next: Size, distance: F64) -> Place {
+  share = (distance - @distances[next - 1]) / (@distances[next] - @distances[next - 1])
+  @points[next - 1].toward(@points[next], share)
+}
+
+// One of her points, or else one that was added for a split.
+pub data Point { place: Place, is_added: Bool = false }
+
+// A point at which a part begins or ends, and how many of hers come before it.
+data Cut { point: Point, before: Size }
+
+// How many of her points the line has come to, counting the cut's own.
+fn Cut.reached(self) -> Size { if @point.is_added { @before } else { @before + 1 } }
+
+fn Line.cut_at(self, meter: Size) -> Cut {
+  // Several of her last points may round to the length, and none of them can be left off.
+  next = if meter == @length {
+    @points.size - 1
+  } else {
+    @distances.find_where(distance => whole_meters(distance) >= meter)
+      else panic("her last point is at the line's length")
+  }
+
+  point = if whole_meters(@distances[next]) == meter {
+    Point { place: @points[next] }
+  } else {
+    Point { place: @place_before(next, F64(meter)).rounded(7), is_added: true }
+  }
+
+  Cut { point, before: next }
+}
+
+// The part of the line between two distances.
+pub fn Line.part(self, from: Size, to: Size) -> List<Point> {
+  require from < to <= @length
+
+  (first, last) = (@cut_at(from), @cut_at(to))
+  inner = @points[first.reached()..last.before].map(place => Point { place })
+  [first.point] + inner + [last.point]
+}

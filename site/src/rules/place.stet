@@ -23,3 +23,20 @@ pub fn Place.distance_to(self, other: Place) -> F64 {
   // Rounding can take opposite sides of the earth a hair past 1, which has no arcsine.
   2.0 * earth_radius * min(half_chord_squared, 1.0).sqrt().asin()
 }
+
+// The place that's this share of the way to another, in proportion by latitude and longitude.
+pub fn Place.toward(self, other: Place, share: F64) -> Place {
+  Place {
+    longitude: between(@longitude, other.longitude, share),
+    latitude: between(@latitude, other.latitude, share),
+  }
+}
+
+// Rounding mustn't take it past either end, which may be the pole or the 180th meridian.
+fn between(first: F64, last: F64, share: F64) -> F64 {
+  (first + (last - first) * share).clamp(min(first, last), max(first, last))
+}
+
+pub fn Place.rounded(self, decimals: Int) -> Place {
+  Place { longitude: @longitude.round_to(decimals), latitude: @latitude.round_to(decimals) }
+}

@@ -1,0 +1,45 @@
+// Getting her line back.
+import test_tabs { css }
+import ./steps { downloaded, open_file, open_line_a_answered }
+
+with test_tabs
+
+test "the download has a piece for each stretch, with its labels, even after a reload" {
+  tab = open_line_a_answered()
+  tab.reload()
+  expect downloaded(tab) == [
+    `[[30.06,-1.95],[30.0617997,-1.95]] {"highway":"unclassified","surface":"unpaved"}`,
+    `[[30.0617997,-1.95],[30.0619797,-1.95]] {"highway":"unclassified","surface":"unpaved","ford":"yes"}`,
+    `[[30.0619797,-1.95],[30.0645,-1.95]] {"highway":"unclassified","surface":"unpaved"}`,
+    `[[30.0645,-1.95],[30.0645,-1.9491015]] {"highway":"track","surface":"unpaved"}`,
+    `[[30.0645,-1.9491015],[30.0645,-1.9482021]] {"highway":"track","fixme":"not visible, line is a guess"}`,
+    `[[30.0645,-1.9482021],[30.0645,-1.9473]] {"highway":"track","surface":"unpaved"}`,
+  ]
+  expect tab.downloads().map(file => file.name) == ["Unnamed road, labeled.geojson"]
+}
+
+test "her download opens as one line, with no answers" {
+  tab = open_line_a_answered()
+  tab.click("Download my line")
+  tab.click("Start over")
+  tab.click("Clear this road")
+  open_file(tab, tab.downloads()[0].text())
+  expect tab.value("Length in meters") == "800" and tab.count(css(".mark")) == 0
+  expect downloaded(tab) == [
+    "[[30.06,-1.95],[30.0617997,-1.95],[30.0619797,-1.95],[30.0645,-1.95],[30.0645,-1.9491015],"
+      + `[30.0645,-1.9482021],[30.0645,-1.9473]] {"highway":"road"}`,
+  ]
+}
+
+test "the download and its warning take the place of the advice, for as long as her line is open" {
+  tab = open_line_a_answered()
+  warning = "The file replaces your traced line, and mustn’t be uploaded beside it."
+  expect tab.has_text(css(".results"), warning) and not tab.has_text(css(".results"), "Split your")
+  tab.click("The road")
+  tab.click("Remove my line")
+  tab.click("Your labels")
+  expect tab.is_visible("Split your line at 200 m, 220 m, 500 m, 600 m and 700 m.")
+  expect not tab.is_visible("Download my line") and not tab.has_text(css(".results"), warning)
+  tab.click("Undo")
+  expect tab.is_visible("Download my line")
+}
