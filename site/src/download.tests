@@ -43,3 +43,22 @@ test "the download and its warning take the place of the advice, for as long as 
   tab.click("Undo")
   expect tab.is_visible("Download my line")
 }
+
+test "each question gives the place of its middle, for as long as her line is open" {
+  tab = open_line_a_answered()
+  ford = "Can vehicles use the ford after rain? In which months is it too deep?"
+  hidden = "I couldn’t see this part. Does the way go through, and what is its surface?"
+  expect tab.texts(css(".local li"))
+    == ["200–220 m near -1.95000, 30.06189 {ford}", "600–700 m near -1.94865, 30.06450 {hidden}"]
+  tab.click("Copy the questions")
+  expect (tab.copied() else "").lines()[2..] == [
+    "1. At 200–220 m, near -1.95000, 30.06189: {ford}",
+    "2. At 600–700 m, near -1.94865, 30.06450: {hidden}",
+  ]
+  tab.click("The road")
+  tab.click("Remove my line")
+  tab.click("Your labels")
+  expect tab.texts(css(".local li")) == ["200–220 m {ford}", "600–700 m {hidden}"]
+  tab.click("Copy the questions")
+  expect not (tab.copied() else "near").contains("near")
+}

@@ -111,7 +111,11 @@ view Questions() {
       </p>
       <ol>
         for i, asked in @questions key i {
-          <li><h3>{span_text(asked.from, asked.to)}</h3><p>{asked.value.question}</p></li>
+          <li>
+            <h3>{span_text(asked.from, asked.to)}</h3>
+            if desk.current.whereabouts(asked) is some(place) { <p class="muted">{place}</p> }
+            <p>{asked.value.question}</p>
+          </li>
         }
       </ol>
       <CopyButton label="Copy the questions" text={() => desk.current.questions_text()}/>

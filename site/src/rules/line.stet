@@ -75,6 +75,16 @@ fn Line.place_before(self, next: Size, distance: F64) -> Place {
   @points[next - 1].toward(@points[next], share)
 }
 
+// The place that's halfway along a part of the line.
+pub fn Line.middle_of(self, from: Size, to: Size) -> Place {
+  require from < to <= @length
+
+  middle = F64(from + to) / 2.0
+  next = @distances.find_where(distance => distance >= middle)
+    else panic("the line is at most half a meter short of its length")
+  @place_before(next, middle)
+}
+
 // One of her points, or else one that was added for a split.
 pub data Point { place: Place, is_added: Bool = false }
 
@@ -82,7 +92,9 @@ pub data Point { place: Place, is_added: Bool = false }
 data Cut { point: Point, before: Size }
 
 // How many of her points the line has come to, counting the cut's own.
-fn Cut.reached(self) -> Size { if @point.is_added { @before } else { @before + 1 } }
+fn Cut.reached(self) -> Size {
+  if @point.is_added { @before } else { @before + 1 }
+}
 
 fn Line.cut_at(self, meter: Size) -> Cut {
   // Several of her last points may round to the length, and none of them can be left off.

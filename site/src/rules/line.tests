@@ -24,3 +24,15 @@ test "a line has at most 10,000 points, and a shared one counts once" {
   expect joined([copy points[..5001], copy points[5000..]]).length == 88_947
   expect line_of(equator(10_001)) fails Refusal.too_many_points
 }
+
+test "the middle of a part may be between two meters, or at one of her points" {
+  expect line_a().middle_of(200, 220).text() == "-1.95000, 30.06189"
+  expect line_a().middle_of(0, 3).text() == "-1.95000, 30.06001"
+  expect line_a().middle_of(400, 600).text() == "-1.95000, 30.06450"
+  expect line_a().middle_of(799, 800).text() == "-1.94731, 30.06450"
+  expect eastward(0.51).middle_of(0, 1).text() == "0.00000, 0.00000"
+}
+
+test "a place that's just south or west of zero has no minus sign" {
+  expect Place { longitude: -0.000_001, latitude: -0.000_001 }.text() == "0.00000, 0.00000"
+}

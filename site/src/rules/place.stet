@@ -40,3 +40,9 @@ fn between(first: F64, last: F64, share: F64) -> F64 {
 pub fn Place.rounded(self, decimals: Int) -> Place {
   Place { longitude: @longitude.round_to(decimals), latitude: @latitude.round_to(decimals) }
 }
+
+// As map editors write it, with the latitude first.
+pub fn Place.text(self) -> Text {
+  near = @rounded(5)
+  "{near.latitude.to_fixed(5)}, {near.longitude.to_fixed(5)}"
+}

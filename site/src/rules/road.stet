@@ -2,7 +2,7 @@
 import json { Json }
 import unicode
 import ./answers { Seen }
-import ./doubts
+import ./doubts { Question }
 import ./guide { Stretch }
 import ./line { Line }
 import ./survey { Survey }
@@ -66,10 +66,17 @@ pub fn Road.stretches_text(self) -> Text {
   text
 }
 
+// Where someone local should look. It's none unless her line is open.
+pub fn Road.whereabouts(self, asked: Question) -> Text? {
+  traced = try @line
+  "near {traced.value.middle_of(asked.from, asked.to).text()}"
+}
+
 pub fn Road.questions_text(self) -> Text {
   var text = "Questions about {@heading()}\n"
   for i, asked in doubts.questions(@survey) {
-    text += "\n{i + 1}. At {span_text(asked.from, asked.to)}: {asked.value.question}"
+    near = @whereabouts(asked).map(place => ", {place}") else ""
+    text += "\n{i + 1}. At {span_text(asked.from, asked.to)}{near}: {asked.value.question}"
   }
 
   text
