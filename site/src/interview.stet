@@ -3,6 +3,7 @@ import ./desk
 import ./losses { warn }
 import ./rules/answers { Answer, Topic }
 import ./rules/draft { Draft, Problem, Span }
+import ./rules/pasted
 import ./rules/road { span_text }
 import ./rules/survey { Mark }
 import ./wording
@@ -123,6 +124,18 @@ pub fn remove(mark: Mark) {
   desk.change(road => road.survey.remove(mark))
 }
 
+// With her line open, a pasted place is kept out of its field, and this gives its distance instead.
+fn take_place(event: TextEvent) -> Int? {
+  traced = try desk.current.line
+  meaning = pasted.meaning_of(event.text, traced.value)
+  if meaning != :not_a_place { event.prevent_default() }
+  if meaning == :too_far {
+    warn("That place is too far from your line. It has to be within 50 m, with its latitude first.")
+  }
+
+  if meaning is :meter(meter) { meter } else { none }
+}
+
 // These are here because only a var's own file can tie a field to it.
 pub view SpanFields() {
   fn look_for_stray_text() {
@@ -147,6 +160,7 @@ pub view SpanFields() {
         inputmode="numeric"
         value={edit @entry.from}
         on.input={look_for_stray_text()}
+        on.paste={if take_place(event) is some(meter) { @entry.from = meter }}
       />
       <span>"m"</span>
     </span>
@@ -159,6 +173,7 @@ pub view SpanFields() {
         inputmode="numeric"
         value={edit @entry.to}
         on.input={look_for_stray_text()}
+        on.paste={if take_place(event) is some(meter) { @entry.to = meter }}
       />
       <span>"m"</span>
     </span>

@@ -22,7 +22,13 @@ pub view Question(topic: Topic) {
       if interview.problem is some(problem) {
         <p class="danger" role="alert">{problem.message}</p>
       } else if interview.entry.replaces is none {
-        <p class="muted">"Pick what you see, and drag along the road or type the distances."</p>
+        <p class="muted">
+          if desk.current.line is none {
+            "Pick what you see, and drag along the road or type the distances."
+          } else {
+            "Pick what you see. Drag, type, or paste “latitude, longitude”."
+          }
+        </p>
       }
       <NextButton/>
     </div>

@@ -85,6 +85,25 @@ pub fn Line.middle_of(self, from: Size, to: Size) -> Place {
   @place_before(next, middle)
 }
 
+// Distances that are this many meters apart differ only by rounding, and count as a tie.
+const hair = 0.000_001
+
+// The whole meter at which the line comes nearest to a place, and how near that is. A tie goes to
+// the earliest.
+pub fn Line.nearest_to(self, place: Place) -> (Size, F64) {
+  var along = 0.0, least_gap = F64.infinity()
+  for i in 1..@points.size {
+    share = place.nearest_share(@points[i - 1], @points[i])
+    gap = place.distance_to(@points[i - 1].toward(@points[i], share))
+    if gap < least_gap - hair {
+      along = @distances[i - 1] + (@distances[i] - @distances[i - 1]) * share
+      least_gap = gap
+    }
+  }
+
+  (whole_meters(along - hair), least_gap)
+}
+
 // One of her points, or else one that was added for a split.
 pub data Point { place: Place, is_added: Bool = false }
 

@@ -46,3 +46,15 @@ pub fn Place.text(self) -> Text {
   near = @rounded(5)
   "{near.latitude.to_fixed(5)}, {near.longitude.to_fixed(5)}"
 }
+
+// What share of the way from `first` to `last` is nearest to this place. The earth is taken to be
+// flat around here, which is right for a line that passes close by.
+pub fn Place.nearest_share(self, first: Place, last: Place) -> F64 {
+  narrowing = @latitude.to_radians().cos()
+  (step_east, step_north) = ((last.longitude - first.longitude) * narrowing, last.latitude - first.latitude)
+  east = ((@longitude - first.longitude + 180.0).floor_mod(360.0) - 180.0) * narrowing
+  north = @latitude - first.latitude
+  step_squared = step_east * step_east + step_north * step_north
+  if step_squared == 0.0 { return 0.0 }
+  ((east * step_east + north * step_north) / step_squared).clamp(0.0, 1.0)
+}
