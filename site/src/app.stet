@@ -8,7 +8,7 @@ import ./interview { Step }
 import ./question { Question }
 import ./results { Results }
 import ./start { Start }
-import ./strip { Strip }
+import ./strip { Overview }
 import ./toolbar { Toolbar }
 import ./wording
 
@@ -50,7 +50,7 @@ view Page() {
         "What was saved for this road couldn’t be read, so it isn’t being used."
       </p>
     }
-    <div class="paper"><Strip/></div>
+    <div class="paper"><Overview/></div>
     <div class="paper steps"><Steps/></div>
     <dialog.ConfirmDialog/>
     <toasts.ToastList/>

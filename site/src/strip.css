@@ -1,3 +1,11 @@
+/* lane_pixels, in strip.stet, allows for the room that's taken from the lanes here. */
+.overview { display: grid; grid-template-columns: minmax(0, 1fr); gap: 20px; }
+.map { position: relative; min-height: 14rem; }
+
+@media (min-width: 900px) {
+  .overview:has(.map) { grid-template-columns: minmax(0, 1fr) 260px; }
+}
+
 .strip { display: grid; grid-template-columns: 4.5rem minmax(0, 1fr); gap: 3px 0; align-items: center; }
 .strip > div { position: relative; grid-column: 2; }
 

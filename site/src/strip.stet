@@ -3,6 +3,7 @@ import ./desk
 import ./interview
 import ./picking { DragArea, Handles }
 import ./picture/picture { Picture }
+import ./picture/shape { Shape }
 import ./rules/answers { Answer, Topic }
 import ./rules/bars { Bar }
 import ./rules/guide { Stretch }
@@ -21,7 +22,11 @@ const least_pixels = 13
 
 // What the style sheets leave for a lane, or a little less. It isn't measured, since every page
 // test would then need Chromium, where they take fifty times as long.
-live lane_pixels = max(min(viewport.width, 1248) - if viewport.width <= 640 { 75 } else { 180 }, 1)
+live lane_pixels = {
+  margins = if viewport.width <= 640 { 75 } else { 180 }
+  shape = if viewport.width >= 900 and desk.current.line is not none { 280 } else { 0 }
+  max(min(viewport.width, 1248) - margins - shape, 1)
+}
 
 // Bars are laid out in millimeters, since on a short road a meter is many pixels.
 fn bars_for<T>(runs: [Run<T>]) -> List<Bar> {
@@ -32,7 +37,19 @@ fn bars_for<T>(runs: [Run<T>]) -> List<Bar> {
 
 fn bar_percent(millimeters: Int) -> F64 { percent(millimeters) / 1000.0 }
 
-pub view Strip() {
+// The shape goes beside the strip, where it doesn't push the question out of the window.
+pub view Overview() {
+  <div class="overview">
+    <Strip/>
+    if desk.current.line is some(traced) {
+      <div class="map">
+        <Shape traced={traced.value} survey={desk.current.survey} picked={interview.span}/>
+      </div>
+    }
+  </div>
+}
+
+view Strip() {
   live is_asking = interview.step is :ask(_)
   live stretch_bars = bars_for(desk.stretches)
 

@@ -1,5 +1,6 @@
 import test_tabs { BrowserTab, css }
-import ./steps { fill_in, mark, open_answered, open_at, open_own_road, span }
+import ./rules/helpers { line_string }
+import ./steps { fill_in, mark, open_answered, open_at, open_file, open_own_road, span }
 
 with test_tabs
 
@@ -64,6 +65,7 @@ test "a 12 m bridge in 6,200 m can be pressed 5 pixels to either side of its mid
 test "in any window, thin bars at the ends and side by side get 12 pixels, and none is covered" {
   set_time_limit(120s)
   tab = open_own_road(6200)
+  if each(false, true) { open_file(tab, line_string("[[0,0],[0.055758,0]]")) }
   tab.click("4. Water")
   for (choice, from, to) in [
     ("Ford", 0, 5), ("Bridge", 1490, 1502), ("Ford", 1502, 1510), ("Guess", 6199, 6200),
@@ -71,7 +73,7 @@ test "in any window, thin bars at the ends and side by side get 12 pixels, and n
     mark(tab, choice, from, to)
   }
 
-  for width in [320, 640, 641, 900, 1280, 1920] {
+  for width in [320, 640, 641, 899, 900, 1280, 1920] {
     tab.resize(width, 800)
     for selector in [".mark", ".piece"] {
       boxes = tab.bounding_boxes(css(selector))
