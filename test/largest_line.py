@@ -1,0 +1,75 @@
+#!/usr/bin/env python3
+"""Opens, marks, reloads and downloads a line of 10,000 points in the built page, and times each.
+
+A page test's clock is simulated, so it can't say how long she waits.
+"""
+import contextlib, json, pathlib, tempfile, time
+from driver import PATIENCE, browser
+
+MOST_SECONDS = 2
+
+
+def equator(count):
+    return [[round(30 + i * 0.00008, 5), 0] for i in range(count)]
+
+
+def evaluate(tab, expression):
+    return tab.call("Runtime.evaluate", expression=expression).get("result", {})
+
+
+def wait_until(is_done, what):
+    deadline = time.monotonic() + PATIENCE
+    while not is_done():
+        assert time.monotonic() < deadline, f"gave up waiting for {what}"
+        time.sleep(0.02)
+
+
+def open_line(tab, path, points):
+    path.write_text(json.dumps({"type": "LineString", "coordinates": points}))
+    tab.click("The road")
+    tab.find("Open my line")
+    field = evaluate(tab, "document.querySelector('input[type=file]')")["objectId"]
+    tab.call("DOM.setFileInputFiles", files=[str(path)], objectId=field)
+
+
+@contextlib.contextmanager
+def timed(what):
+    began = time.monotonic()
+    yield
+    seconds = time.monotonic() - began
+    print(f"{what} took {seconds:.2f} s")
+    assert seconds < MOST_SECONDS
+
+
+with tempfile.TemporaryDirectory(ignore_cleanup_errors=True) as name:
+    folder = pathlib.Path(name)
+    with browser(folder / "profile") as tab:
+        tab.call("Page.setDownloadBehavior", behavior="allow", downloadPath=name)
+        tab.click("My road")
+        open_line(tab, folder / "largest.json", equator(10_000))
+        tab.find("Stretch 1, 0–88,947 m")
+
+        tab.click("1. Kind", "Track")
+        with timed("Marking"):
+            tab.click("Mark it")
+            tab.find("Track, 0–88,947 m")
+
+        evaluate(tab, "window.isOldPage = true")
+        with timed("Reloading"):
+            tab.call("Page.reload")
+            wait_until(lambda: evaluate(tab, "!window.isOldPage").get("value"), "the reload")
+            tab.find("Track, 0–88,947 m")
+
+        download = folder / "Unnamed road, labeled.geojson"
+        with timed("Downloading"):
+            tab.click("Your labels", "Download my line")
+            wait_until(lambda: download.exists() and download.stat().st_size > 0, "the download")
+
+        [piece] = json.loads(download.read_text())["features"]
+        assert piece["geometry"]["coordinates"] == equator(10_000)
+        assert piece["properties"] == {"highway": "track"}
+
+        open_line(tab, folder / "too-large.json", equator(10_001))
+        refusal = "document.body.innerText.includes('Its line has over 10,000 points.')"
+        wait_until(lambda: evaluate(tab, refusal).get("value"), "the refusal")
+        tab.find("Track, 0–88,947 m")
