@@ -7,10 +7,15 @@ import ./place { Place, place_at }
 type Parts = List<List<Place>>
 
 pub fn line_in(file: [u8]) -> Line fails Refusal {
+  contents = (file.strip_prefix("\u{FEFF}") else file).trim()
+
+  // A large picture that's chosen by mistake would take many seconds to decode as text.
+  is_xml = contents.starts_with("<")
+  if not is_xml and not contents.starts_with("\{") { fail Refusal.unreadable }
+
   // Names are ignored, so it doesn't matter if an older encoding has garbled one.
-  whole = file.utf8_lossy()
-  text = (whole.strip_prefix("\u{FEFF}") else whole).trim()
-  parts = (if text.starts_with("<") { gpx_parts(text) } else { geojson_parts(text) }) catch e {
+  text = contents.utf8_lossy()
+  parts = (if is_xml { gpx_parts(text) } else { geojson_parts(text) }) catch e {
     fail match e {
       Refusal(refusal) => refusal
       else => Refusal.unreadable

@@ -75,7 +75,8 @@ test reading {
   `<gpx><rte><rtept lat="0" lon="0"/><rtept lat="0" lon="0.1"/>` => "unreadable"
   "<kml></kml>"                              => "unreadable"
   point                                      => "no_line"
-  "[]"                                       => "no_line"
+  "[]"                                       => "unreadable"
+  `{}`                                       => "no_line"
   collection([])                             => "no_line"
   `<gpx><wpt lat="0" lon="0"/></gpx>`        => "no_line"
   route("")                                  => "no_line"
