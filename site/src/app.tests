@@ -2,7 +2,7 @@ import json
 import test_tabs { css, open_tab }
 import ./rules/road { Road }
 import ./rules/survey { Mark, Survey }
-import ./steps { mark, open_at }
+import ./steps { mark, open_at, open_line_a_answered }
 
 with test_tabs
 
@@ -23,6 +23,11 @@ test "random clicking and typing breaks nothing" {
   tab = open_tab("/")
   tab.click(each("See it finished", "My road"))
   tab.run_random_steps(60)
+}
+
+test "nor does it with her line open" {
+  set_time_limit(120s)
+  open_line_a_answered().run_random_steps(60)
 }
 
 test "the longest road, with two hundred stretches, loads and takes a mark" {

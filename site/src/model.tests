@@ -1,9 +1,10 @@
 // A whole session on her own road, beside a plain model that keeps four words for each meter. The
 // proofs stop at the rules, so this is what checks that the page hands them the right things and
 // shows what they give. The model is written from README.md, and shares no code with the page.
+import json
 import random { Rng }
 import test_tabs { BrowserTab, css }
-import ./steps { fill_in, lane, mark, open_at, stretches }
+import ./steps { downloaded, fill_in, lane, mark, open_at, open_file, stretches }
 
 table Topic | step: Str    | question: Str              | blank: Str {
   way       | "1. Kind"    | "What kind of way is it?"  | "Can’t tell"
@@ -78,10 +79,50 @@ fn any_part(edit rng: Rng, topic: Topic, length: Int) -> Part {
   Part { from, to: from + 1 + rng.below(length - from), text }
 }
 
-type Change = add | move | remove | correct | resize | clear | go_on_plainly
+// Her line runs east along the equator, and has a point 0.2 m past its third meter.
+fn longitude(meters: F64) -> F64 { meters / 111_194.926_645 }
+
+fn open_line(tab: BrowserTab, length: Int) {
+  points = [0.0, 3.2, F64(length)].map(meters => (longitude(meters), 0.0))
+  tab.click("The road")
+  open_file(tab, json.fill(`{"type":"LineString","coordinates":?}`, points))
+}
+
+fn piece(part: Part, length: Int) -> Text {
+  var points = List<(F64, F64)>()
+  for at in part.from..=part.to {
+    if at == 3 {
+      points.push((longitude(3.2), 0.0))
+    } else if at == 0 or at == length {
+      points.push((longitude(F64(at)), 0.0))
+    } else if at == part.from or at == part.to {
+      points.push((longitude(F64(at)).round_to(7), 0.0))
+    }
+  }
+
+  properties = part.text.replace("=", `":"`).replace("\n", `","`)
+  "{json.encode(points)} \{\"{properties}\"}"
+}
+
+type Change =
+  | add
+  | move
+  | remove
+  | correct
+  | resize
+  | open_line
+  | remove_line
+  | clear
+  | go_on_plainly
 
 // Makes one change, both on the page and in the model. The last two leave the model as it was.
-fn make(change: Change, tab: BrowserTab, edit road: List<Meter>, edit rng: Rng) {
+fn make(
+  change: Change,
+  tab: BrowserTab,
+  edit road: List<Meter>,
+  edit has_line: Bool,
+  edit rng: Rng,
+) {
   topic = Topic.all[rng.below(4)]
   part = any_part(edit rng, topic, road.size)
   match change {
@@ -114,12 +155,25 @@ fn make(change: Change, tab: BrowserTab, edit road: List<Meter>, edit rng: Rng) 
 
       tab.click(if road == before { "Cancel" } else { "Save correction" })
     }
-    :resize => {
+    :resize | :open_line => {
       length = 6 + rng.below(10)
-      tab.click("The road")
-      tab.type("Length in meters", "{length}")
-      tab.press("tab")
+
+      // While a line is open, only another line can change the length.
+      has_line = has_line or change == :open_line
+      if has_line {
+        open_line(tab, length)
+      } else {
+        tab.click("The road")
+        tab.type("Length in meters", "{length}")
+        tab.press("tab")
+      }
+
       road = List.filled_by(length, at => road.get(at) else blank_meter())
+    }
+    :remove_line => if has_line {
+      tab.click("The road")
+      tab.click("Remove my line")
+      has_line = false
     }
     :clear => {
       tab.click(topic.step)
@@ -134,7 +188,7 @@ fn make(change: Change, tab: BrowserTab, edit road: List<Meter>, edit rng: Rng) 
   }
 }
 
-fn expect_shown(tab: BrowserTab, road: [Meter]) {
+fn expect_shown(tab: BrowserTab, road: [Meter], has_line: Bool) {
   for topic in Topic.all {
     expect lane(tab, topic.name) == marks(road, topic).map(part => "{part.text} {part.extent()}")
   }
@@ -150,6 +204,10 @@ fn expect_shown(tab: BrowserTab, road: [Meter]) {
   for i, part in listed { whole += "\n\nStretch {i + 1}: {part.extent()}\n{part.text}" }
   tab.click("Copy all stretches")
   expect tab.copied() == whole
+  expect tab.is_visible("Download my line") == has_line
+  if has_line {
+    expect downloaded(tab) == listed.map(part => piece(part, road.size))
+  }
 }
 
 // A session takes about ten seconds, so only a few are tried. Widen the range to search further.
@@ -158,21 +216,21 @@ test "the page agrees with a plain list of meters" with test_tabs {
   tab = open_at("My road")
   tab.type("Length in meters", "12")
   tab.press("tab")
-  var rng = random.new(each(0..4)), road = List.filled(12, blank_meter())
-  for _ in 0..8 { make(:add, tab, edit road, edit rng) }
+  var rng = random.new(each(0..4)), road = List.filled(12, blank_meter()), has_line = false
+  for _ in 0..8 { make(:add, tab, edit road, edit has_line, edit rng) }
   var changes: List<Change> = Change.all + [:move, :move, :remove, :correct]
   rng.shuffle(edit changes)
   for change in changes {
-    before = copy road
-    make(change, tab, edit road, edit rng)
-    expect_shown(tab, road)
-    if road != before and rng.chance(0.3) {
+    (before, had_line) = (copy road, has_line)
+    make(change, tab, edit road, edit has_line, edit rng)
+    expect_shown(tab, road, has_line)
+    if (road != before or has_line != had_line) and rng.chance(0.3) {
       tab.click("Undo")
-      expect_shown(tab, before)
+      expect_shown(tab, before, had_line)
       tab.click("Redo")
     }
   }
 
   tab.reload()
-  expect_shown(tab, road)
+  expect_shown(tab, road, has_line)
 }

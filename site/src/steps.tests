@@ -1,6 +1,6 @@
 // What the page tests do again and again.
 import json
-import test_tabs { BrowserTab, css, open_tab }
+import test_tabs { BrowserTab, becomes_true, css, open_tab }
 import ./rules/helpers { line_string }
 
 pub fn open_at(step: Str) -> BrowserTab {
@@ -74,8 +74,12 @@ pub fn open_line_a_answered() -> BrowserTab {
 // Downloads her line, and gives each piece as its coordinates and then its properties.
 pub fn downloaded(tab: BrowserTab) -> List<Text> {
   tab.click("Your labels")
+  earlier = tab.downloads().size
   tab.click("Download my line")
-  file = json.parse((tab.downloads().last() else panic("nothing was downloaded")).body)
+
+  // Only ten downloads begin in 1.2 s, and a test's clock stands still unless it waits.
+  expect becomes_true(2s, () => tab.downloads().size == earlier + 1)
+  file = json.parse(tab.downloads()[earlier].body)
   expect file.at("type").text() == "FeatureCollection"
   file.at("features").list(f: feature => {
     geometry = feature.at("geometry")
