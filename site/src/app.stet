@@ -7,6 +7,8 @@ import ./desk
 import ./interview { Step }
 import ./question { Question }
 import ./results { Results }
+import ./rules/line_file
+import ./rules/road
 import ./start { Start }
 import ./strip { Overview }
 import ./toolbar { Toolbar }
@@ -14,6 +16,9 @@ import ./wording
 
 // No control, even one that's added later, starts a road over without asking.
 claim before desk.start_over() { dialog.confirm returned true }
+
+// A line is put on her road only if it's the one that was read from a file, and not refused.
+claim before road.Road.with_line(_, opened) { line_file.line_in returned opened }
 
 // Nothing goes around the desk, which keeps the undo and looks out for other tabs' work.
 claim never uses Storage.set except [desk.change, desk.step_back, desk.step_forward, desk.turn_to]

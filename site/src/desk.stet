@@ -97,7 +97,7 @@ pub fn step_forward() {
 
 fn replace_if_unchanged(edit saved: Road, shown: Road, changed: Road) -> Bool {
   claim result == (old saved == shown)
-  claim saved == if result { changed } else { old saved }
+  claim identical(saved, if result { changed } else { old saved })
 
   if saved != shown { return false }
   saved = changed

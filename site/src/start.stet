@@ -53,9 +53,6 @@ fn change_length(length: Length, make_change: fn(edit Road)) {
 }
 
 fn open_line(name: Str, contents: [u8]) {
-  // A file that's refused changes nothing.
-  claim before desk.change(_) { line_file.line_in returned _ }
-
   traced = line_file.line_in(contents) catch refusal {
     return warn("{name} wasn’t opened. {refusal.reason}")
   }

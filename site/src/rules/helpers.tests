@@ -23,14 +23,18 @@ pub fn drawn_survey(strokes: [Stroke]) -> Survey {
 // Points are written as in GeoJSON, with the longitude first.
 pub type Pair = (F64, F64)
 
-pub fn pairs(places: [Place]) -> List<Pair> { places.map(place => (place.longitude, place.latitude)) }
+pub fn pairs(places: [Place]) -> List<Pair> {
+  places.map(place => (place.longitude, place.latitude))
+}
 
 pub fn line_of(points: [Pair]) -> Line {
   Line(points.map(((longitude, latitude)) => Place { longitude, latitude }))
 }
 
 // It runs 500.09 m east and then north, 800.31 m in all.
-pub fn line_a() -> Line { line_of([(30.06, -1.95), (30.0645, -1.95), (30.0645, -1.9473)]) }
+pub fn line_a() -> Line {
+  line_of([(30.06, -1.95), (30.0645, -1.95), (30.0645, -1.9473)])
+}
 
 pub fn equator(count: Size) -> List<Pair> {
   List.filled_by(count, i => ((30.0 + F64(i) * 0.00008).round_to(5), 0.0))

@@ -16,13 +16,15 @@ pub table Refusal  | reason: Str {
   too_long         | "Its line is over 100,000 m long."
 }
 
-// `distances` has the meters from the start to each point, and `length` is the last, rounded.
+// `distances` has the meters from the start to each point, and `meters` has them rounded.
 pub type Line {
   pub readonly points: List<Place>,
   distances: List<F64>,
+  meters: List<Int>,
   pub readonly length: Length,
 }
-  claim 2 <= @points.size <= most_points and @distances.size == @points.size
+  claim 2 <= @points.size <= most_points and @distances.size == @meters.size == @points.size
+  claim @meters[0] == 0 and @meters[@points.size - 1] == @length
 
 // Only the points are saved. They're checked and measured again as they're read.
 pub Line is StandIn {
@@ -51,9 +53,10 @@ pub fn Line.new(take points: List<Place>) -> Line fails Refusal {
     distances.push(distances[i - 1] + before.distance_to(point))
   }
 
-  total = whole_meters(distances[distances.size - 1])
+  meters = distances.map(whole_meters)
+  total = meters[meters.size - 1]
   length = Length.of(total) else fail if total < 1 { Refusal.too_short } else { Refusal.too_long }
-  Line { points, distances, length }
+  Line { points, distances, meters, length }
 }
 
 // Lines that each begin exactly where the one before ends are one, with each shared point once.
@@ -120,11 +123,11 @@ fn Line.cut_at(self, meter: Size) -> Cut {
   next = if meter == @length {
     @points.size - 1
   } else {
-    @distances.find_where(distance => whole_meters(distance) >= meter)
+    @meters.find_where(reached => reached >= meter)
       else panic("her last point is at the line's length")
   }
 
-  point = if whole_meters(@distances[next]) == meter {
+  point = if @meters[next] == meter {
     Point { place: @points[next] }
   } else {
     Point { place: @place_before(next, F64(meter)).rounded(7), is_added: true }
@@ -133,9 +136,27 @@ fn Line.cut_at(self, meter: Size) -> Cut {
   Cut { point, before: next }
 }
 
+pub spec fn Line.point_at(self, meter: Size) -> Point { @cut_at(meter).point }
+
+// How many of her points are in the line up to a cut at this meter.
+pub spec fn Line.reached_by(self, meter: Size) -> Int {
+  if meter >= @length { return @points.size }
+  next = @meters.find_where(reached => reached >= meter) else return @points.size
+  if @meters[next] == meter { next + 1 } else { next }
+}
+
+pub spec fn hers(points: [Point]) -> [Place] {
+  points.filter(point => not point.is_added).map(point => point.place)
+}
+
 // The part of the line between two distances.
 pub fn Line.part(self, from: Size, to: Size) -> List<Point> {
   require from < to <= @length
+
+  claim result.size >= 2
+  claim identical(result[0], @point_at(from)) and identical(result[result.size - 1], @point_at(to))
+  claim every i in 1..result.size - 1 { not result[i].is_added }
+  claim identical(hers(result[1..]), @points[@reached_by(from)..@reached_by(to)])
 
   (first, last) = (@cut_at(from), @cut_at(to))
   inner = @points[first.reached()..last.before].map(place => Point { place })

@@ -1,16 +1,42 @@
 // Her line, split into a piece for each stretch, and the file that she gets back.
 import json { Json }
 import ./guide { Stretch }
-import ./line { Line, Point }
+import ./line { Line, Point, hers }
 import ./survey { Survey }
 
 pub data Piece { stretch: Stretch, points: List<Point> }
 
+spec fn Piece.last(self) -> Point { @points[@points.size - 1] }
+
 pub fn split(traced: Line, survey: Survey) -> List<Piece> {
   require traced.length == survey.length()
 
+  // There's a piece for each stretch, in order, with that stretch's labels and at least two points.
+  claim result.map(piece => piece.stretch) == guide.stretches(survey).all
+  claim every piece in result { piece.points.size >= 2 }
+
+  // The pieces run from her first point to her last, and each begins where the one before ends.
+  claim identical(result[0].points[0], Point { place: traced.points[0] })
+  claim identical(result[result.size - 1].last(), Point {
+    place: traced.points[traced.points.size - 1],
+  })
+
+  claim every i in 1..result.size { identical(result[i - 1].last(), result[i].points[0]) }
+
+  // Laid end to end, they have all her other points, unmoved and in order. Any more are at splits.
+  claim identical(hers(result.flat_map(piece => piece.points[1..])), traced.points[1..])
+  claim every piece in result {
+    every i in 1..piece.points.size - 1 { not piece.points[i].is_added }
+  }
+
   var pieces = List<Piece>()
-  for stretch in guide.stretches(survey).all {
+  stretches = guide.stretches(survey).all
+  for i, stretch in stretches {
+    invariant identical(
+      hers(pieces.flat_map(piece => piece.points[1..])),
+      traced.points[1..traced.reached_by(if i == 0 { 0 } else { stretches[i - 1].to })],
+    )
+
     pieces.push(Piece { stretch, points: traced.part(stretch.from, stretch.to) })
   }
 

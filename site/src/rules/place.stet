@@ -51,7 +51,8 @@ pub fn Place.text(self) -> Text {
 // flat around here, which is right for a line that passes close by.
 pub fn Place.nearest_share(self, first: Place, last: Place) -> F64 {
   narrowing = @latitude.to_radians().cos()
-  (step_east, step_north) = ((last.longitude - first.longitude) * narrowing, last.latitude - first.latitude)
+  (step_east, step_north) =
+    ((last.longitude - first.longitude) * narrowing, last.latitude - first.latitude)
   east = ((@longitude - first.longitude + 180.0).floor_mod(360.0) - 180.0) * narrowing
   north = @latitude - first.latitude
   step_squared = step_east * step_east + step_north * step_north
