@@ -31,7 +31,7 @@ The page's own labeling guide is the project's sample guide. It's in OpenStreetM
 - **In plain view** or **No water**, with both distances blank and no mark opened, leaves nothing to mark. She can go on, use a tab or reload with no warning, and her earlier marks stay. Any text in either distance, even if it isn't a number, makes it an answer like the others. **Mark it** always needs distances.
 - **Clear** shows while a new answer is partly filled in. It unpicks the answer and puts back the distances that were offered, with no warning. An opened mark has **Cancel** instead.
 - A drag lands on round numbers, or on an earlier edge that's close. If both its ends would land on the same distance, it gives the nearest whole meters instead, and at least 1 m. A handle stops a meter short of the other one. A click picks nothing.
-- A mark or a stretch that's too thin to press is widened on the strip to at least 12 pixels, about its middle. It takes the room from blank road, or from a neighbor that has more than it needs, and never moves off its own place.
+- A mark or a stretch that's too thin to press is widened on the strip to at least 12 pixels, about its middle. It takes the room from blank road, or from a neighbor that has more than it needs. It never moves off its own place, so one that's between two other thin ones may stay thin.
 - A double click on **Mark it** counts as one press.
 - In a window that's at least 768 pixels wide, warnings show at the top left, away from the question. In a narrower one they're at the foot.
 - The practice coach accepts an edge that's up to 20 m out, even if this puts a surface on ground under the trees. It checks each question by itself.
@@ -44,8 +44,8 @@ The page's own labeling guide is the project's sample guide. It's in OpenStreetM
 - **Its length** is great-circle, on a sphere of radius 6,371,000 m, to the nearest meter. It's the road's length, and can't be typed over. Her answers are treated as with any new length.
 - **It's saved with the road.** Opening a line, which replaces any that's open, is one step to undo. So is **Remove my line**, which keeps her answers and length. **Start over** clears it.
 - **Its shape** is drawn beside the strip, or under it in a narrow window, with north up.
-- **A pasted place** is "latitude, longitude". It gives the distance of the nearest spot on the line, to the nearest meter, and the earliest on a tie. One that's over 50 m from the line is refused. A number such as "1,200" is still a distance.
-- **The download** has one LineString for each stretch, with just that stretch's labels. A split uses the first of her points whose distance rounds to that meter. Failing that, it adds a point in proportion by latitude and longitude, to seven decimals. The last piece always runs to her last point. She's told that the file replaces her traced line, and mustn't be uploaded beside it.
+- **A pasted place** is "latitude, longitude". It gives the distance of the nearest spot on the line, to the nearest meter, and the earliest on a tie. One that's over 50 m from the line is refused. A number such as "1,200" is still a distance, and a place that's typed isn't read.
+- **The download** has one LineString for each stretch, with just that stretch's labels. A split uses the first of her points whose distance rounds to that meter. Failing that, it adds a point in proportion by latitude and longitude, to seven decimals. The last piece always runs to her last point. She's told that the file replaces her traced line, and mustn't be uploaded beside it. The file is named after the road. If its splits take it past 10,000 points, it can't be opened here again.
 - **Each question** for someone local gives the place of its middle, to five decimals.
 
 ## Its rules
@@ -64,26 +64,29 @@ The page's own labeling guide is the project's sample guide. It's in OpenStreetM
 | Whatever is in doubt is asked about. | Each unknown kind or surface, hidden part and water crossing has its question, in the road's order. No question covers a meter that it doesn't apply to. | Their wording, and that each is asked just once. |
 | A drag always picks a part that can be marked. | The part that's worked out for a drag or a handle is on the road, and at least 1 m long. | That it's where she dragged, and that the page fills it in. |
 | Going on with no distances, or pressing Clear, never changes a mark. | Moving to the next step and clearing an answer save nothing, by Stet's experimental model of a page. What counts as nothing to mark is never a hidden part, a crossing, an opened mark or an answer with a distance. | That the buttons do only that, and that any other answer is kept, marked or reported. |
+| The downloaded pieces, laid end to end, are her line. | They run from her first point to her last, and each begins where the one before ends. They have all her points, unmoved and in order, and any other point is where two pieces meet. | Reading her file, joining its lines and measuring them. That a split is at the right place, and that the file has just these pieces. |
+| Each piece has at least two points, and its stretch's labels. | There's one piece for each stretch, in order, with that stretch's labels and two or more points. | That the labels are written as its properties, and match the page's list. |
+| Opening a line is like any new length. | The road gets that line and its length, and keeps its names and every answer that's still on it. | The warning, the undo, and removing the line. |
 
-Two claims in site/src/app.stet cover every control, and rest on Stet's experimental model of a page. **Start over** only ever follows a yes in a dialog, and only the desk writes to storage. That no other control clears a road is only tested.
+Three claims in site/src/app.stet cover every control, and rest on Stet's experimental model of a page. **Start over** only ever follows a yes in a dialog, a line is opened only if it was read from a file and not refused, and only the desk writes to storage. That no other control clears a road is only tested, and so is that a refused file or place changes nothing.
 
 **Checked as the page runs:**
 
-- A saved road is used only if its parts cover it exactly and it's from 1 m to 100 km long. Otherwise she's warned, and the next change sets the damaged text aside.
+- A saved road is used only if its parts cover it exactly and it's from 1 m to 100 km long, and if any line that it has could be opened and is just as long. Otherwise she's warned, and the next change sets the damaged text aside.
 - A change, an undo or a redo is saved only if the saved road is still the one that's shown. If this tab had missed another's change, it catches up, changes nothing and tells her. That can't catch two saves within a few milliseconds.
 
-All the rest is only tested: the practice coach, saving, undo, the warnings about work that isn't kept, and what the page draws. site/src/model.tests plays whole sessions beside a plain list of meters, to check the page between the proofs. test/killed_browser.py kills Chromium, to check that her marks outlast a crash, and needs Python. Run `stet test --scripts`.
+All the rest is only tested: the practice coach, saving, undo, the warnings about work that isn't kept, which files are refused, pasted places, the places in the questions, how wide a mark is to press, and what the page draws. site/src/model.tests plays whole sessions beside a plain list of meters, to check the page between the proofs. test/killed_browser.py kills Chromium, to check that her marks outlast a crash, and test/largest_line.py times a line of 10,000 points. Both need Python. Run `stet test --scripts`.
 
 ## The code
 
-- site/src/rules has the rules, with no vars or views. Start with runs.stet, then survey.stet and guide.stet.
+- site/src/rules has the rules, with no vars or views. Start with runs.stet, then survey.stet and guide.stet. For her line, read line.stet and then pieces.stet.
 - site/src/desk.stet has the saved roads and undo, and interview.stet has the answer that's being filled in. losses.stet warns her of work that isn't kept.
-- site/src/picture draws a road from above. The other files are the page's views and their wording.
+- site/src/picture draws a road from above, and her line's shape. The other files are the page's views and their wording.
 
-It uses Stet's look, icons, tabs, dialog, toasts, tooltips, shortcuts, range_slider and undo, and the copy button from extra/viewer_parts. These parts might have fitted, and were left:
+It uses Stet's look, icons, tabs, dialog, toasts, tooltips, shortcuts, range_slider, undo and xml, the file button from uploads, and the copy button from extra/viewer_parts. These parts might have fitted, and were left:
 
 - **extra/data_table:** the stretches are a short list whose order is the road's, so there's nothing to sort, filter or page.
 - **extra/code_view:** each label has its reason beside it, which a block of code has no place for.
-- **extra/zoomable:** dragging the picture already picks a span. For a short bridge on a long road, type the distances.
+- **extra/zoomable:** dragging the picture already picks a span. For a short bridge on a long road, type the distances or paste its places. The drawing of her line is only for finding her bearings, and always shows all of it.
 - **router:** it can ask before she leaves, but it also holds the page at its old scroll position after a reload, even when that's out of reach.
 - **extra/panes:** its dividers work in pixels, and the strip's handles work in meters.

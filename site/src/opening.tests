@@ -30,6 +30,12 @@ test "her line gives the road its length, is saved, and is one step to undo" {
   expect not tab.is_visible("Open my line")
 }
 
+test "pressing Open my line doesn't go on to the first question" {
+  tab = open_at("My road")
+  tab.click("Open my line")
+  expect tab.is_visible("Which road did you trace?")
+}
+
 test "opening a file doesn't count as typing that isn't saved" {
   tab = open_line_a()
   tab.reload()
@@ -41,6 +47,7 @@ test "removing her line keeps her answers and length, and is one step to undo" {
   before = stretches(tab)
   tab.click("The road")
   tab.click("Remove my line")
+  expect tab.is_focused("Open my line")
   expect not has_line(tab) and tab.value("Length in meters") == "800"
   tab.click("Your labels")
   expect stretches(tab) == before and before.size == 6
