@@ -79,11 +79,11 @@ All the rest is only tested: the practice coach, saving, undo, the warnings abou
 
 ## The code
 
-- site/src/rules has the rules, with no vars or views. Start with runs.stet, then survey.stet and guide.stet. For her line, read line.stet and then pieces.stet.
+- site/src/rules has the rules, with no vars or views. Start with runs.stet, then survey.stet and guide.stet. For her line, read line.stet and then pieces.stet. tags.stet reads GPX's XML by hand, since this kit leaves out Stet's xml module.
 - site/src/desk.stet has the saved roads and undo, and interview.stet has the answer that's being filled in. losses.stet warns her of work that isn't kept.
 - site/src/picture draws a road from above, and her line's shape. The other files are the page's views and their wording.
 
-It uses Stet's look, icons, tabs, dialog, toasts, tooltips, shortcuts, range_slider, undo and xml, the file button from uploads, and the copy button from extra/viewer_parts. These parts might have fitted, and were left:
+It uses Stet's look, icons, tabs, dialog, toasts, tooltips, shortcuts, range_slider and undo, the file button from uploads, and the copy button from extra/viewer_parts. These parts might have fitted, and were left:
 
 - **extra/data_table:** the stretches are a short list whose order is the road's, so there's nothing to sort, filter or page.
 - **extra/code_view:** each label has its reason beside it, which a block of code has no place for.

@@ -1,8 +1,8 @@
 // Reads her line from a GeoJSON or GPX file.
 import json { Node }
-import xml
 import ./line { Line, Refusal }
 import ./place { Place, place_at }
+import ./tags { Attributes }
 
 type Parts = List<List<Place>>
 
@@ -63,30 +63,21 @@ fn places_in(positions: Node) -> List<Place> {
   places
 }
 
-fn degrees(tag: xml.StartTag, name: Str) -> F64? {
-  given = try tag.attributes.first_where(it => it.name == name and it.prefix.is_empty())
-  given.value.trim().to_float()
+fn degrees(attributes: Attributes, name: Str) -> F64? {
+  (try attributes.get(name)).trim().to_float()
 }
 
 // An element counts only in its own place, so that nothing in an extension is taken for a point.
 fn gpx_parts(text: Str) -> Parts {
-  var parts = Parts(), path = List<Text>()
-  for event in xml.read_all(text, xml.Limits {}) {
-    match event {
-      :open(tag) => {
-        path.push(tag.name)
-        match path[..] {
-          ["gpx", "trk", "trkseg"] | ["gpx", "rte"] => parts.push([])
-          ["gpx", "trk", "trkseg", "trkpt"] | ["gpx", "rte", "rtept"] =>
-            parts[parts.size - 1].push(checked_place(degrees(tag, "lon"), degrees(tag, "lat")))
-          ["gpx", ..] => {}
-          else => fail Refusal.unreadable
-        }
-      }
-      :close => _ = path.pop()
-      :text(_) => {}
-    }
-  }
+  var parts = Parts()
+  tags.each_element(text, (path, attributes) => match path {
+    ["gpx", "trk", "trkseg"] | ["gpx", "rte"] => parts.push([])
+    ["gpx", "trk", "trkseg", "trkpt"] | ["gpx", "rte", "rtept"] => parts[parts.size - 1].push(
+      checked_place(degrees(attributes, "lon"), degrees(attributes, "lat"))
+    )
+    ["gpx", ..] => {}
+    else => fail Refusal.unreadable
+  })
 
   parts
 }
