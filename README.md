@@ -33,20 +33,30 @@ The page's own labeling guide is the project's sample guide. It's in OpenStreetM
 - A drag lands on round numbers, or on an earlier edge that's close. If both its ends would land on the same distance, it gives the nearest whole meters instead, and at least 1 m. A handle stops a meter short of the other one. A click picks nothing.
 - A mark or a stretch that's too thin to press is widened on the strip to at least 12 pixels, about its middle. It takes the room from blank road, or from a neighbor that has more than it needs. It never moves off its own place, so one that's between two other thin ones may stay thin.
 - A double click on **Mark it** counts as one press.
-- In a window that's at least 768 pixels wide, warnings show at the top left, away from the question. In a narrower one they're at the foot.
+- In a window that's at least 768 pixels wide, warnings show in place of the title, away from the question. All of the title is hidden until they've gone. In a narrower one they're at the foot.
 - The practice coach accepts an edge that's up to 20 m out, even if this puts a surface on ground under the trees. It checks each question by itself.
 - Two saves from two tabs within a few milliseconds may lose one, with no warning, since a browser has no lock on its storage.
 
 ### With her line open
 
-- **What's read.** GeoJSON's LineStrings and MultiLineStrings, bare or in features, and GPX's track segments and routes, in the file's order. Lines that each begin exactly where the one before ends are one line, with the shared point once. All else is ignored, including heights, labels, a line with no points and a GeometryCollection. The file's contents decide its format, and not its name.
+- **What's read.** GeoJSON's LineStrings and MultiLineStrings, bare or in features, and GPX's track segments and routes, in the file's order. Lines that each begin exactly where the one before ends are one line, with the shared point once. Their features' properties are her labels, as below. All else is ignored, including heights, a line with no points and a GeometryCollection. The file's contents decide its format, and not its name.
 - **What's refused.** A file that's unreadable, or has no line, separate lines, an impossible coordinate, over 10,000 points once it's joined, a step across the 180th meridian, or a length that isn't 1 m to 100 km. She's told which, and nothing changes. A step crosses that meridian if its longitudes are over 180° apart.
 - **Its length** is great-circle, on a sphere of radius 6,371,000 m, to the nearest meter. It's the road's length, and can't be typed over. Her answers are treated as with any new length.
 - **It's saved with the road.** Opening a line, which replaces any that's open, is one step to undo. So is **Remove my line**, which keeps her answers and length. **Start over** clears it.
-- **Its shape** is drawn beside the strip, or under it in a narrow window, with north up.
+- **Its shape** is drawn beside the strip, or under it in a narrow window, with north up. The word "Start" goes beside its start, and clear of the line where there's room.
 - **A pasted place** is "latitude, longitude". It gives the distance of the nearest spot on the line, to the nearest meter, and the earliest on a tie. One that's over 50 m from the line is refused. A number such as "1,200" is still a distance, and a place that's typed isn't read.
 - **The download** has one LineString for each stretch, with just that stretch's labels. A split uses the first of her points whose distance rounds to that meter. Failing that, it adds a point in proportion by latitude and longitude, to seven decimals. The last piece always runs to her last point. She's told that the file replaces her traced line, and mustn't be uploaded beside it. The file is named after the road. If its splits take it past 10,000 points, it can't be opened here again.
 - **Each question** for someone local gives the place of its middle, to five decimals.
+
+### The labels that her line already has
+
+- **What's kept.** A GeoJSON feature's properties. Text is unchanged, and a number becomes text, as it's written. A GPX file has none. Where several features make up her line, only the labels that they all have with the same value are kept. A feature that adds no point to the line doesn't count. If a feature gives a key twice, the last value counts.
+- **What's left off.** Any other value, a key with "=" in it, and a key or value that's empty, has a line break or is over 255 characters. Characters are Unicode code points, and any of Unicode's line breaks counts. Text that's garbled because it isn't UTF-8 is left off too.
+- **They go on each stretch,** after the guide's and in the file's order: in the list, a correction's preview, the copied text and the download. Where the guide gives a stretch the same key, the guide's value stands.
+- **A hidden stretch doesn't get her `surface`, `bridge` or `ford`,** since it never gets those labels.
+- **Neighbors that her labels make identical are joined.** If her line had `surface=paved`, marking part of it Paved doesn't split it. A label is listed as the guide's only if the guide gives it to the whole stretch, and a stretch is a guess if any of it is.
+- **Beside the download,** the page names the key of each label that her line had, kept or not, that any piece lacks or has with another value. If there's none, it says nothing.
+- **They're saved with the line,** and come and go with it. They don't fill in her answers or the road's name. A line that was saved before they were kept has none.
 
 ## Its rules
 
