@@ -1,4 +1,5 @@
 import ./answers { Answer }
+import ./her_labels { Property }
 import ./line { Line }
 import ./place { Place }
 import ./survey { Mark, Survey }
@@ -42,4 +43,12 @@ pub fn equator(count: Size) -> List<Pair> {
 
 pub fn line_string(coordinates: Str) -> Text {
   `{"type":"LineString","coordinates":` + coordinates + "}"
+}
+
+// They're written as "a=1 b", where b has a value that isn't text.
+pub fn properties(written: Str) -> List<Property> {
+  written.words().list().map(word => {
+    (key, value) = word.cut('=')
+    Property { key, value: value.map(it => Text(it)) }
+  })
 }
