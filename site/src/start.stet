@@ -53,11 +53,11 @@ fn change_length(length: Length, make_change: fn(edit Road)) {
 }
 
 fn open_line(name: Str, contents: [u8]) {
-  traced = line_file.line_in(contents) catch refusal {
+  opened = line_file.line_in(contents) catch refusal {
     return warn("{name} wasn’t opened. {refusal.reason}")
   }
 
-  change_length(traced.length, it => it = it.with_line(traced))
+  change_length(opened.line.length, it => it = it.with_line(opened))
 }
 
 action open_file(file: File) {
@@ -88,7 +88,7 @@ view LineButtons() {
       type="button"
       class="ghost"
       on.click={
-        desk.change(it => it.line = none)
+        desk.change(it => it = it.without_line())
         Window.focus("open-line")
       }
     >

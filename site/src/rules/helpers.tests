@@ -52,3 +52,11 @@ pub fn properties(written: Str) -> List<Property> {
     Property { key, value: value.map(it => Text(it)) }
   })
 }
+
+pub fn feature_of(properties: Str, geometry: Str) -> Text {
+  `{"type":"Feature","properties":` + properties + `,"geometry":` + geometry + "}"
+}
+
+pub fn features_of(features: [Text]) -> Text {
+  `{"type":"FeatureCollection","features":[` + features.join(",") + "]}"
+}

@@ -1,18 +1,14 @@
-import ./helpers { line_a, line_string, pairs }
+import ./helpers { feature_of, features_of, line_a, line_string, pairs }
 
 // The file's points, or else the name of what's wrong with it.
 fn reading(file: Str) -> Text {
   found = line_in(file) catch refusal { return refusal.name }
-  json.encode(pairs(found.points))
+  json.encode(pairs(found.line.points))
 }
 
-fn feature(geometry: Str) -> Text {
-  `{"type":"Feature","properties":{"highway":"path","highway":"track"},"geometry":` + geometry + "}"
-}
+fn feature(geometry: Str) -> Text { feature_of(`{"highway":"path","highway":"track"}`, geometry) }
 
-fn collection(geometries: [Str]) -> Text {
-  `{"type":"FeatureCollection","features":[` + geometries.map(feature).join(",") + "]}"
-}
+fn collection(geometries: [Str]) -> Text { features_of(geometries.map(feature)) }
 
 const point = `{"type":"Point","coordinates":[500,500]}`
 const line_a_text = "[[30.06,-1.95],[30.0645,-1.95],[30.0645,-1.9473]]"
@@ -30,7 +26,7 @@ test "a GeoJSON line may be bare or in features, whole or in parts, and among ot
     feature(line_string(line_a_text)),
     collection([point, line_string(east), "null", area, line_string(north)]),
   ] {
-    expect line_in(file) == line_a()
+    expect line_in(file).line == line_a()
   }
 }
 
@@ -53,14 +49,14 @@ test "a GPX line may be in segments and routes, and among other things" {
         </trkseg>
       </trk>
     </gpx>
-    """)
+    """).line
     == line_a()
 }
 
 test "a name in an older encoding doesn't spoil a GPX file" {
   opening = `<?xml version="1.0" encoding="ISO-8859-1"?><gpx><rte><name>Caf`
   rest = `</name><rtept lat="60" lon="10"/><rtept lat="60" lon="10.01"/></rte></gpx>`
-  expect line_in(concat([opening, [u8(0xE9)], rest])).length == 556
+  expect line_in(concat([opening, [u8(0xE9)], rest])).line.length == 556
 }
 
 fn route(points: Str) -> Text {
@@ -101,4 +97,46 @@ test "a damaged file is read or refused, and never panics" (at: u8, noise: Text)
   file = each(collection([line_string(east)]), route(`<rtept lat="0" lon="0.1"/>`))
   cut = Int(at) % file.size
   _ = reading("{file[..cut]}{noise}{file[cut + 1..]}")
+}
+
+// Each key that her line had, with its value if that's kept.
+fn labels_in(file: [u8]) -> Text {
+  labels = line_in(file).labels
+  labels.had.map(had => labels.kept.get(had.key).map(it => "{had.key}={it}") else had.key).join(" ")
+}
+
+fn labels_from(properties: Str) -> Text {
+  labels_in(feature_of(properties, line_string(line_a_text)))
+}
+
+test labels_from {
+  `{"b":" Caf\u00e9 ","a":"007"}`                => "b= Café  a=007"
+  `{"a":3.50,"b":-0,"c":1E+3,"d":1e999}`         => "a=3.50 b=-0 c=1E+3 d=1e999"
+  `{"id":12345678901234567890123}`               => "id=12345678901234567890123"
+  `{"a":true,"b":null,"c":["x"],"d":{"e":"f"},"g":"h"}` => "a b c d g=h"
+  `{"a":"half \ud83d","b":"whole \ud83d\ude99"}` => "a b=whole 🚙"
+  `{"a":"\ufffd"}`                               => "a=\u{FFFD}"
+  `null`                                         => ""
+  `["a"]`                                        => ""
+}
+
+test "a label in an older encoding is left off, and doesn't spoil the file" {
+  file = feature_of(`{"name":"Caf?","ref":"12","cl?":"1"}`, line_string(line_a_text))
+  expect labels_in(file.bytes.replace("?", [u8(0xE9)])) == "name ref=12 cl\u{FFFD}"
+}
+
+test "only the features that make up her line have a say in its labels" {
+  expect labels_in(features_of([
+    feature_of(`{"name":"Mill Lane","lanes":2,"ref":"12"}`, line_string(east)),
+    feature_of(`{"amenity":"school"}`, point),
+    feature_of(`{"name":"Nowhere"}`, line_string("[]")),
+    feature_of(`{"ref":"14","lanes":"2","name":"Mill Lane"}`, line_string(north)),
+  ])) == "name=Mill Lane lanes=2 ref"
+}
+
+test "a bare line has no labels to share, and nor has a GPX file" {
+  named = feature_of(`{"name":"Mill Lane"}`, line_string(east))
+  expect labels_in(features_of([named, line_string(north)])) == "name"
+  expect labels_in(`{"properties":{"a":"1"},` + line_string(line_a_text)[1..]) == ""
+  expect labels_in(route(`<name>Morning ride</name><rtept lat="0" lon="0.1"/>`)) == ""
 }

@@ -92,5 +92,5 @@ test "the file has each stretch's labels and splits, and opens as her line with 
     if added_at is some(at) { expected.insert(at, start) }
   }
 
-  expect pairs(line_file.line_in(file).points) == expected
+  expect pairs(line_file.line_in(file).line.points) == expected
 }

@@ -4,7 +4,9 @@ import unicode
 import ./answers { Seen }
 import ./doubts { Question }
 import ./guide { Stretch }
+import ./her_labels { HerLabels }
 import ./line { Line }
+import ./line_file { Opened }
 import ./survey { Survey }
 
 pub const longest = 100_000
@@ -12,21 +14,25 @@ pub const longest = 100_000
 pub type Length = Int where 1 <= it <= longest, "Give a whole number of meters, from 1 to 100,000."
 
 // `start` and `end` are landmarks. Any of the three names may be left blank.
-// The line is frozen so that the steps of her undo can share it.
+// The line is frozen so that the steps of her undo can share it. Its labels have a field of their
+// own, so that an earlier version of the page can still read the line.
 pub data Road is Json {
   name: Text = "",
   start: Text = "",
   end: Text = "",
   survey: Survey,
   line: Frozen<Line>? = none,
+  labels: HerLabels = HerLabels.empty(),
 }
   where 1 <= survey.seen.length <= longest
     and (line is not some(traced) or traced.length == survey.seen.length)
+    and (line is not none or labels.kept.is_empty())
 
 // Gives the road its line's length. Her answers are treated as with any new length.
-pub fn Road.with_line(self, take traced: Line) -> Road {
-  claim result.line is some(opened) and identical(opened.value, old traced)
-  claim result.survey.length() == old traced.length
+pub fn Road.with_line(self, opened: Opened) -> Road {
+  claim result.line is some(traced) and identical(traced.value, opened.line)
+  claim identical(result.labels, opened.labels)
+  claim result.survey.length() == opened.line.length
   claim every meter in 0..result.survey.length() {
     result.survey.seen.at(meter) == some(@survey.seen.at(meter) else Seen {})
   }
@@ -34,8 +40,12 @@ pub fn Road.with_line(self, take traced: Line) -> Road {
   claim result.name == @name and result.start == @start and result.end == @end
 
   var survey = copy @survey
-  survey.resize(traced.length)
-  Road { ..self, survey, line: Frozen.of(traced) }
+  survey.resize(opened.line.length)
+  Road { ..self, survey, line: Frozen.of(opened.line), labels: opened.labels }
+}
+
+pub fn Road.without_line(take self) -> Road {
+  Road { ..self, line: none, labels: HerLabels.empty() }
 }
 
 fn or_else(name: Str, fallback: Str) -> Text {

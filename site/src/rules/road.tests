@@ -1,4 +1,4 @@
-import ./helpers { Stroke, drawn_survey, line_a, mark, survey_of }
+import ./helpers { Stroke, drawn_survey, line_a, mark, properties, survey_of }
 
 fn mill_lane() -> Road {
   survey = survey_of(1500, [
@@ -114,12 +114,32 @@ test "a saved road of any size is soon used or turned down" {
   expect (road is not none) == (length <= 100_000)
 }
 
+fn labeled_road(written: Str) -> Road {
+  opened = Opened { line: line_a(), labels: HerLabels([properties(written)]) }
+  Road { survey: Survey(1000) }.with_line(opened)
+}
+
 test "a saved line is used only if it could be opened, and is as long as its road" {
-  road = Road { survey: Survey(1000) }.with_line(line_a())
+  road = labeled_road("")
   text = json.encode(road)
   expect text.contains(`"line":[[30.06,-1.95],[30.0645,-1.95],[30.0645,-1.9473]]`)
   expect json.try_decode<Road>(text) == road
   for (good, bad) in [("-1.9473", "-1.947"), ("-1.9473", "-91"), (":800", ":801")] {
     expect json.try_decode<Road>(text.replace(good, bad)) is none
   }
+}
+
+test "her labels are saved in order, and are used only if they could be kept and have a line" {
+  road = labeled_road("ref=12 9=a 1=b lit")
+  text = json.encode(road)
+  expect json.decode<Road>(text) == road and json.encode(json.decode<Road>(text)) == text
+  line = "[[30.06,-1.95],[30.0645,-1.95],[30.0645,-1.9473]]"
+  for (good, bad) in [(`"12"`, `"1\n2"`), (`"ref"`, `"a=b"`), (line, "null")] {
+    expect json.try_decode<Road>(text.replace(good, bad)) is none
+  }
+}
+
+test "her labels go with her line, and leave its names and answers blank" {
+  expect labeled_road("name=Kibeho highway=track lit").without_line()
+    == Road { survey: Survey(800) }
 }
