@@ -25,6 +25,9 @@ h1 { font-size: clamp(1.6rem, 4vw, 2rem); }
 h2 { font-family: var(--font-heading); font-size: 1.45rem; }
 h2, h3, p { margin-bottom: 0; }
 
+/* A label from her line may be one long word, have several spaces or read from right to left. */
+code { overflow-wrap: anywhere; white-space: pre-wrap; unicode-bidi: isolate; }
+
 .masthead { display: flex; flex-wrap: wrap; gap: 0.75rem 1.5rem; align-items: center; justify-content: space-between; }
 
 .paper { padding: 0.9rem 1.25rem 1.1rem; border: 1px solid var(--border); border-radius: 12px; background: var(--card); }

@@ -4,8 +4,8 @@ import widgets/toasts
 import ./desk
 import ./losses
 import ./rules/answers { Answer, Topic }
-import ./rules/guide { Stretch }
 import ./rules/road { span_text }
+import ./rules/stretches { Stretch }
 import ./rules/survey { Survey }
 import ./wording
 
@@ -83,10 +83,11 @@ view AnswerSelect(topic: Topic, given: Answer?, on.pick: Answer?) {
 // What the stretch will become, which may be joined to a neighbor or come apart.
 view Preview(survey: Survey, stretch: Stretch) {
   <div class="preview" role="status">
-    for after in guide.stretches(survey).touching(stretch.from, stretch.to) key after.from {
+    for after in stretches.of(survey, desk.current.labels) key after.from {
+      if after.to <= stretch.from or stretch.to <= after.from { continue }
       <p>
         <strong>{span_text(after.from, after.to)}</strong>
-        for label in after.value { <code>{label.text()}</code> }
+        for label in after.value.texts() { <code>{label}</code> }
       </p>
     }
   </div>

@@ -5,7 +5,6 @@ import storage
 import extra/undo { History }
 import ./interview
 import ./losses { warn }
-import ./rules/guide
 import ./rules/practice
 import ./rules/road { Road }
 import ./rules/survey { Survey }
@@ -55,7 +54,7 @@ pub live was_unreadable = if @sheet == :own {
 
 pub live is_blank = @current == @sheet.blank_road()
 pub live length = @current.survey.length()
-pub live stretches = guide.stretches(@current.survey).all
+pub live stretches = @current.stretches()
 pub live can_undo = @histories[Int(@sheet)].can_undo()
 pub live can_redo = @histories[Int(@sheet)].can_redo()
 

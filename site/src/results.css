@@ -19,6 +19,7 @@ h3 { font: 700 0.9rem / 1.5 var(--font-sans); letter-spacing: 0; }
 
 dl { display: grid; grid-template-columns: 11.5rem minmax(0, 1fr); gap: 0.3rem 0.7rem; align-items: baseline; margin: 0; }
 dt, dd { margin: 0; }
+dt { padding-inline-end: 0.3rem; } /* A label that wraps has padding past the end of each line. */
 dt code { color: var(--foreground); font-size: 0.8rem; box-decoration-break: clone; }
 dd { color: var(--muted-foreground); font-size: 0.8rem; }
 

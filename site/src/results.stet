@@ -5,10 +5,10 @@ import ./correction { Correction }
 import ./desk
 import ./losses { warn }
 import ./rules/doubts
-import ./rules/guide { Stretch }
 import ./rules/line { Line }
 import ./rules/pieces
 import ./rules/road { labels_text, meters, span_text }
+import ./rules/stretches { Stretch }
 
 pub view Results() {
   <Themed>
@@ -60,7 +60,7 @@ view Stretches() {
 
 view Download(traced: Line) {
   fn download() {
-    text = pieces.geojson(pieces.split(traced, desk.current.survey))
+    text = pieces.geojson(pieces.split(traced, desk.current.survey, desk.current.labels))
     name = "{desk.current.title()}, labeled.geojson"
     Files.download(Files.from_bytes(name, "application/geo+json", text))
   }
@@ -77,16 +77,16 @@ view Download(traced: Line) {
 }
 
 view StretchRow(number: Int, stretch: Stretch, on.correct) {
-  <li class="stretch" id="stretch-{number}" tabindex="-1" class.guessed={guide.is_guess(stretch)}>
+  <li class="stretch" id="stretch-{number}" tabindex="-1" class.guessed={stretch.value.is_guess}>
     <span class="numeral">"{number}"</span>
     <div class="extent">
       <h3>{span_text(stretch.from, stretch.to)}</h3>
       <small class="muted">"{meters(stretch.to - stretch.from)} long"</small>
     </div>
     <dl>
-      for label in stretch.value {
-        <dt><code>{label.text()}</code></dt>
-        <dd>{label.reason}</dd>
+      for name, value in stretch.value.labels {
+        <dt><code>"{name}={value}"</code></dt>
+        <dd>{stretch.value.reason(name)}</dd>
       }
     </dl>
     <div class="actions">

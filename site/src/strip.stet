@@ -6,11 +6,11 @@ import ./picture/picture { Picture }
 import ./picture/shape { Shape }
 import ./rules/answers { Answer, Topic }
 import ./rules/bars { Bar }
-import ./rules/guide { Stretch }
 import ./rules/practice
 import ./rules/road { meters, span_text }
 import ./rules/ruler
 import ./rules/runs { Run }
+import ./rules/stretches { Stretch }
 import ./rules/survey { Mark }
 import ./viewport
 import ./wording
@@ -43,7 +43,12 @@ pub view Overview() {
     <Strip/>
     if desk.current.line is some(traced) {
       <div class="map">
-        <Shape traced={traced.value} survey={desk.current.survey} picked={interview.span}/>
+        <Shape
+          traced={traced.value}
+          survey={desk.current.survey}
+          labels={desk.current.labels}
+          picked={interview.span}
+        />
       </div>
     }
   </div>
@@ -169,7 +174,7 @@ view StretchBar(number: Int, stretch: Stretch, bar: Bar) {
   <button
     type="button"
     class="bar piece plain"
-    class.guessed={guide.is_guess(stretch)}
+    class.guessed={stretch.value.is_guess}
     aria-label={description}
     data-tip={description}
     style.left="{bar_percent(bar.left)}%"

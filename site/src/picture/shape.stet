@@ -1,6 +1,6 @@
 // Draws her line's real shape, with its stretches and the part that she's picking.
 import ../rules/draft { Span }
-import ../rules/guide
+import ../rules/her_labels { HerLabels }
 import ../rules/line { Line, Point }
 import ../rules/pieces
 import ../rules/survey { Survey }
@@ -15,9 +15,9 @@ fn polyline(points: [Point], fitted: Frame) -> Text {
     .join(" ")
 }
 
-pub view Shape(traced: Line, survey: Survey, picked: Span?) {
+pub view Shape(traced: Line, survey: Survey, labels: HerLabels, picked: Span?) {
   live fitted = Frame(traced.points)
-  live all_pieces = pieces.split(traced, survey)
+  live all_pieces = pieces.split(traced, survey, labels)
 
   <svg
     class="shape"
@@ -33,13 +33,13 @@ pub view Shape(traced: Line, survey: Survey, picked: Span?) {
     // The guesses go on top, so that a short one isn't lost under its neighbors' ends.
     for is_guess in [false, true] {
       for piece in @all_pieces key piece.stretch.from {
-        if guide.is_guess(piece.stretch) != is_guess { continue }
+        if piece.stretch.value.is_guess != is_guess { continue }
         <polyline class="part" class.guessed={is_guess} points={polyline(piece.points, @fitted)}/>
       }
     }
     for i in 1..@all_pieces.size {
       (x, y) = @fitted.spot(@all_pieces[i].points[0].place)
-      is_on_guess = @all_pieces[i - 1..i + 1].any(piece => guide.is_guess(piece.stretch))
+      is_on_guess = @all_pieces[i - 1..i + 1].any(piece => piece.stretch.value.is_guess)
       <circle
         class="joint"
         class.dark-dot={is_on_guess}

@@ -1,5 +1,6 @@
-import ./guide
 import ./helpers { Stroke, drawn_survey, mark, short_road, survey_of }
+import ./her_labels { HerLabels }
+import ./stretches
 import ./survey { Mark }
 
 fn outline(marks: [Mark]) -> List<Text> {
@@ -30,9 +31,10 @@ test "questions come in the road's order, once for each doubt" {
 
 test "whatever the labels leave unknown is asked about, and only there" (strokes: List<Stroke>) {
   survey = drawn_survey(strokes)
-  (stretches, all_asked) = (guide.stretches(survey), questions(survey))
+  (listed, all_asked) = (stretches.of(survey, HerLabels.empty()), questions(survey))
   for meter in 0..short_road {
-    labels = stretches.at(meter) else panic("every meter has a stretch")
+    stretch = listed.first_where(it => it.has(meter)) else panic("every meter has a stretch")
+    labels = stretch.value.from_guide
     asked = all_asked.filter(question => question.has(meter)).map(question => question.value)
     expect labels.has(:unknown_way) == asked.has(:way)
     expect labels.all(label => label.key != "surface")

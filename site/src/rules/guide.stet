@@ -1,7 +1,5 @@
 // The sample labeling guide, which turns what was seen into labels in OpenStreetMap's style.
 import ./answers { Answer, Seen, Way }
-import ./runs { Run, Runs }
-import ./survey { Survey }
 
 pub table Label    | key: Str  | value: Str                     | reason: Str {
   minor_road       | "highway" | "unclassified"                 | "It means a minor road, and not an unknown one."
@@ -35,10 +33,8 @@ claim every a: Label {
   every b: Label { a == b or a.key != b.key or a.value != b.value }
 }
 
-pub type Stretch = Run<List<Label>>
-
-pub fn is_guess(stretch: Stretch) -> Bool {
-  stretch.value.any(label => label.key == "fixme" or label == :unknown_way)
+pub fn is_guess(given: [Label]) -> Bool {
+  given.any(label => label.key == "fixme" or label == :unknown_way)
 }
 
 table highway_label(way: Way) -> Label {
@@ -49,7 +45,6 @@ table highway_label(way: Way) -> Label {
   :unsure => :unknown_way
 }
 
-// The labels always come in the same order, so that equal sets of them are equal lists.
 pub fn labels(seen: Seen) -> List<Label> {
   spec is_visible = seen.sight == :clear
   claim result.has(:minor_road) == (seen.way == :road)
@@ -98,61 +93,4 @@ pub fn labels(seen: Seen) -> List<Label> {
 // The labels that one answer brings by itself.
 pub fn labels_from(answer: Answer) -> List<Label> {
   labels(Seen {}.answered(answer)).filter(label => answer is :way(_) or label != :unknown_way)
-}
-
-spec fn are_same_set(first: [Label], second: [Label]) -> Bool {
-  every label: Label { first.has(label) == second.has(label) }
-}
-
-proof fn same_set_is_same_list(first: Seen, second: Seen) {
-  claim if are_same_set(labels(first), labels(second)) { labels(first) == labels(second) }
-}
-
-// The type of the result says that the stretches have no gaps or overlaps, and that neighbors with
-// identical labels are joined.
-pub fn stretches(survey: Survey) -> Runs<List<Label>> {
-  claim result.length == survey.length()
-  claim every stretch in result.all {
-    every meter in stretch.from..stretch.to {
-      survey.seen.at(meter) is some(seen) and stretch.value == labels(seen)
-    }
-  }
-
-  // Nobody is told of a surface, a bridge or a ford on a stretch with even one hidden meter.
-  claim every stretch in result.all {
-    every label in stretch.value {
-      if label.key == "surface" or label.key == "bridge" or label.key == "ford" {
-        every meter in stretch.from..stretch.to { survey.seen.at(meter)?.sight == some(:clear) }
-      }
-    }
-  }
-
-  // A stretch is shown as seen just if, at each meter, she saw it and could tell its kind and how
-  // it crosses any water.
-  claim every stretch in result.all {
-    every meter in stretch.from..stretch.to {
-      survey.seen.at(meter) is some(seen)
-        and is_guess(stretch)
-          == (seen.sight != :clear or seen.way == :unsure or seen.water == :unsure)
-    }
-  }
-
-  // She's never told to split her line between the same labels, even in another order.
-  claim every i in 1..result.all.size {
-    not are_same_set(result.all[i - 1].value, result.all[i].value)
-  }
-
-  found = survey.seen.map(labels)
-  prove every i in 1..found.all.size {
-    not are_same_set(found.all[i - 1].value, found.all[i].value)
-  } by {
-    if survey.seen.at(found.all[i - 1].from) is some(first)
-        and survey.seen.at(found.all[i].from) is some(second) {
-      prove found.all[i - 1].value == labels(first)
-      prove found.all[i].value == labels(second)
-      same_set_is_same_list(first, second)
-    }
-  }
-
-  found
 }

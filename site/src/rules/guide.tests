@@ -1,9 +1,11 @@
 import ./helpers { Stroke, drawn_survey, mark, short_road, survey_of }
+import ./her_labels { HerLabels }
+import ./stretches
 import ./survey { Mark }
 
 fn outline(marks: [Mark]) -> List<Text> {
-  stretches(survey_of(100, marks)).all
-    .map(it => "{it.from}-{it.to} {it.value.map(label => label.text()).join(" ")}")
+  stretches.of(survey_of(100, marks), HerLabels.empty())
+    .map(it => "{it.from}-{it.to} {it.value.texts().join(" ")}")
 }
 
 test "a road with no answers is one stretch of unknown kind" {
@@ -52,8 +54,8 @@ test "there's always a highway label, and no key is given twice" (seen: Seen) {
 }
 
 test "neighbors never read the same, in any order" (strokes: List<Stroke>) {
-  found = stretches(drawn_survey(strokes)).all
-  texts = found.map(stretch => stretch.value.map(label => label.text()).sorted())
+  found = stretches.of(drawn_survey(strokes), HerLabels.empty())
+  texts = found.map(stretch => stretch.value.texts().sorted())
   for i in 1..texts.size { expect texts[i - 1] != texts[i] }
   expect found.sum(stretch => stretch.to - stretch.from) == short_road
 }

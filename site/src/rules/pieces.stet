@@ -1,18 +1,19 @@
 // Her line, split into a piece for each stretch, and the file that she gets back.
 import json { Json }
-import ./guide { Stretch }
+import ./her_labels { HerLabels }
 import ./line { Line, Point, hers }
+import ./stretches { Labels, Stretch }
 import ./survey { Survey }
 
 pub data Piece { stretch: Stretch, points: List<Point> }
 
 spec fn Piece.last(self) -> Point { @points[@points.size - 1] }
 
-pub fn split(traced: Line, survey: Survey) -> List<Piece> {
+pub fn split(traced: Line, survey: Survey, labels: HerLabels) -> List<Piece> {
   require traced.length == survey.length()
 
   // There's a piece for each stretch, in order, with that stretch's labels and at least two points.
-  claim result.map(piece => piece.stretch) == guide.stretches(survey).all
+  claim identical(result.map(piece => piece.stretch), stretches.of(survey, labels))
   claim every piece in result { piece.points.size >= 2 }
 
   // The pieces run from her first point to her last, and each begins where the one before ends.
@@ -30,11 +31,11 @@ pub fn split(traced: Line, survey: Survey) -> List<Piece> {
   }
 
   var pieces = List<Piece>()
-  stretches = guide.stretches(survey).all
-  for i, stretch in stretches {
+  listed = stretches.of(survey, labels)
+  for i, stretch in listed {
     invariant identical(
       hers(pieces.flat_map(piece => piece.points[1..])),
-      traced.points[1..traced.reached_by(if i == 0 { 0 } else { stretches[i - 1].to })],
+      traced.points[1..traced.reached_by(if i == 0 { 0 } else { listed[i - 1].to })],
     )
 
     pieces.push(Piece { stretch, points: traced.part(stretch.from, stretch.to) })
@@ -44,12 +45,12 @@ pub fn split(traced: Line, survey: Survey) -> List<Piece> {
 }
 
 data LineString is Json { type: Text = "LineString", coordinates: List<(F64, F64)> }
-data Feature is Json { type: Text = "Feature", properties: Map<Text, Text>, geometry: LineString }
+data Feature is Json { type: Text = "Feature", properties: Labels, geometry: LineString }
 data FeatureCollection is Json { type: Text = "FeatureCollection", features: List<Feature> }
 
 pub fn geojson(pieces: [Piece]) -> Text {
   features = pieces.map(piece => Feature {
-    properties: Map.of(piece.stretch.value, label => (Text(label.key), Text(label.value))),
+    properties: piece.stretch.value.labels,
     geometry: LineString {
       coordinates: piece.points.map(point => (point.place.longitude, point.place.latitude)),
     },

@@ -1,4 +1,4 @@
-import ./helpers { Pair, Stroke, drawn_survey, line_of, mark, pairs, survey_of }
+import ./helpers { Pair, Stroke, drawn_survey, line_of, mark, pairs, properties, survey_of }
 import ./line_file
 import ./place { Place }
 
@@ -14,7 +14,7 @@ fn split_at(distances: List<F64>, cuts: List<Int>) -> Text {
     mark(cuts[i], traced.length, :way(if i % 2 == 0 { :path } else { :track }))
   })
 
-  split(traced, survey_of(traced.length, marks))
+  split(traced, survey_of(traced.length, marks), HerLabels.empty())
     .map(
       piece => piece.points
         .map(point => {
@@ -77,17 +77,17 @@ test "the file has each stretch's labels and splits, and opens as her line with 
   traced = wandering(steps)
   var survey = drawn_survey(strokes)
   survey.resize(traced.length)
-  file = geojson(split(traced, survey))
+  labels = HerLabels([properties("name=Kibeho surface=paved highway=track lanes=2")])
+  file = geojson(split(traced, survey, labels))
   features = json.decode_strict<FeatureCollection>(file).features
-  stretches = guide.stretches(survey).all
-  expect features.size == stretches.size
+  listed = stretches.of(survey, labels)
+  expect features.size == listed.size
 
   var expected = pairs(traced.points)
   for i, feature in reverse features {
-    expect feature.properties.map((key, value) => "{key}={value}")
-      == stretches[i].value.map(label => label.text())
+    expect feature.properties.map((key, value) => "{key}={value}") == listed[i].value.texts()
     expect feature.geometry.coordinates.size >= 2
-    (start, added_at) = split_point(traced.points, stretches[i].from)
+    (start, added_at) = split_point(traced.points, listed[i].from)
     expect feature.geometry.coordinates[0] == start
     if added_at is some(at) { expected.insert(at, start) }
   }

@@ -3,10 +3,10 @@ import json { Json }
 import unicode
 import ./answers { Seen }
 import ./doubts { Question }
-import ./guide { Stretch }
 import ./her_labels { HerLabels }
 import ./line { Line }
 import ./line_file { Opened }
+import ./stretches { Stretch }
 import ./survey { Survey }
 
 pub const longest = 100_000
@@ -48,6 +48,8 @@ pub fn Road.without_line(take self) -> Road {
   Road { ..self, line: none, labels: HerLabels.empty() }
 }
 
+pub fn Road.stretches(self) -> List<Stretch> { stretches.of(@survey, @labels) }
+
 fn or_else(name: Str, fallback: Str) -> Text {
   trimmed = unicode.trim(name)
   if trimmed.is_empty() { fallback } else { trimmed }
@@ -61,7 +63,7 @@ pub fn meters(distance: Int) -> Text { "{distance.with_commas()} m" }
 pub fn span_text(from: Int, to: Int) -> Text { "{from.with_commas()}–{meters(to)}" }
 
 // One key=value to a line, which is what map editors take as a paste.
-pub fn labels_text(stretch: Stretch) -> Text { stretch.value.map(label => label.text()).join("\n") }
+pub fn labels_text(stretch: Stretch) -> Text { stretch.value.texts().join("\n") }
 
 fn Road.heading(self) -> Text {
   "{@title()}. Distances are from {@start_name()}, going toward {@end_name()}."
@@ -69,7 +71,7 @@ fn Road.heading(self) -> Text {
 
 pub fn Road.stretches_text(self) -> Text {
   var text = "Labels for {@heading()}"
-  for i, stretch in guide.stretches(@survey).all {
+  for i, stretch in @stretches() {
     text += "\n\nStretch {i + 1}: {span_text(stretch.from, stretch.to)}\n{labels_text(stretch)}"
   }
 
@@ -93,7 +95,7 @@ pub fn Road.questions_text(self) -> Text {
 }
 
 pub fn Road.splitting_advice(self) -> Text {
-  points = guide.stretches(@survey).all[1..].map(stretch => meters(stretch.from))
+  points = @stretches()[1..].map(stretch => meters(stretch.from))
   last = points.last() else return "Your line needs no splitting."
   if points.size == 1 { return "Split your line at {last}." }
   "Split your line at {points[..points.size - 1].join(", ")} and {last}."

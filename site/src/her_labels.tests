@@ -1,0 +1,189 @@
+// Keeping the labels that her line already has.
+import json
+import test_tabs { BrowserTab, css }
+import ./rules/helpers { feature_of, features_of, line_string }
+import ./steps { downloaded, lane, line_a_points, mark, open_at, open_file, stretches }
+
+with test_tabs
+
+fn open_labeled(properties: Str) -> BrowserTab {
+  tab = open_at("My road")
+  open_file(tab, feature_of(properties, line_string(line_a_points)))
+  tab
+}
+
+fn open_kibeho() -> BrowserTab {
+  tab = open_labeled(
+    `{"name": "Route de Kibeho", "highway": "unclassified", "ref": "DR 108", "lanes": 2}`
+  )
+  tab.click("1. Kind")
+  mark(tab, "Road", 0, 500)
+  mark(tab, "Track", 500, 800)
+  tab.reload()
+  tab.click("Your labels")
+  tab
+}
+
+const kibeho = "name=Route de Kibeho ref=DR 108 lanes=2"
+
+fn listed(tab: BrowserTab) -> List<Text> {
+  tab.click("Your labels")
+  stretches(tab)
+}
+
+test "her labels are listed, copied and downloaded after the guide's, even after a reload" {
+  tab = open_kibeho()
+  expect listed(tab)
+    == ["0–500 m highway=unclassified {kibeho}", "500–800 m highway=track {kibeho}"]
+  expect tab.texts(css("#stretch-1 dd"))
+    == ["It means a minor road, and not an unknown one."]
+      + List<Text>.filled(3, "It was on your line.")
+  lines = "name=Route de Kibeho\nref=DR 108\nlanes=2"
+  tab.click("Copy stretch 1")
+  expect tab.copied() == "highway=unclassified\n{lines}"
+  tab.click("Copy stretch 2")
+  expect tab.copied() == "highway=track\n{lines}"
+  tab.click("Copy all stretches")
+  expect (tab.copied() else "").ends_with(
+    "0–500 m\nhighway=unclassified\n{lines}\n\nStretch 2: 500–800 m\nhighway=track\n{lines}"
+  )
+  rest = `"name":"Route de Kibeho","ref":"DR 108","lanes":"2"}`
+  expect downloaded(tab) == [
+    `[[30.06,-1.95],[30.0645,-1.95]] {"highway":"unclassified",` + rest,
+    `[[30.0645,-1.95],[30.0645,-1.9473]] {"highway":"track",` + rest,
+  ]
+  tab.click("The road")
+  expect tab.value("Name") == ""
+}
+
+test "a stretch that's corrected to match its neighbor is joined to it, and keeps her labels" {
+  tab = open_kibeho()
+  tab.click("Correct stretch 2")
+  tab.type("What kind of way is it?", "Road")
+  expect tab.texts(css(".preview p")) == ["0–800 m highway=unclassified {kibeho}"]
+  tab.click("Save correction")
+  expect listed(tab) == ["0–800 m highway=unclassified {kibeho}"]
+}
+
+test "her labels come and go with her line" {
+  tab = open_kibeho()
+  labeled = listed(tab)
+  plain: List<Text> = ["0–500 m highway=unclassified", "500–800 m highway=track"]
+  tab.click("The road")
+  tab.click("Remove my line")
+  expect listed(tab) == plain
+  tab.click("Undo")
+  expect listed(tab) == labeled
+  tab.click("The road")
+  open_file(tab, "hello")
+  expect listed(tab) == labeled
+  tab.click("The road")
+  open_file(tab, """
+    <gpx><trk><name>Morning ride</name><trkseg>
+      <trkpt lon="30.06" lat="-1.95"/>
+      <trkpt lon="30.0645" lat="-1.95"/>
+      <trkpt lon="30.0645" lat="-1.9473"/>
+    </trkseg></trk></gpx>
+    """)
+  expect listed(tab) == plain
+}
+
+test "her download opens with the labels that its pieces share" {
+  tab = open_kibeho()
+  tab.click("Download my line")
+  tab.click("Start over")
+  tab.click("Clear this road")
+  expect listed(tab) == ["0–1,000 m highway=road"]
+  tab.click("The road")
+  open_file(tab, tab.downloads()[0].text())
+  expect listed(tab) == ["0–800 m highway=road {kibeho}"]
+}
+
+test "a line of several features keeps the labels that they all have" {
+  tab = open_at("My road")
+  open_file(tab, features_of([
+    feature_of(
+      `{"name": "Mill Lane", "ref": "12", "source": "survey"}`,
+      line_string("[[30.06,-1.95],[30.0645,-1.95]]"),
+    ),
+    feature_of(`{"amenity": "school"}`, `{"type":"Point","coordinates":[30.06,-1.95]}`),
+    feature_of(
+      `{"ref": "14", "name": "Mill Lane"}`,
+      line_string("[[30.0645,-1.95],[30.0645,-1.9473]]"),
+    ),
+  ]))
+  expect listed(tab) == ["0–800 m highway=road name=Mill Lane"]
+}
+
+fn open_odd_labels(letters: Size) -> BrowserTab {
+  open_labeled(
+    `{"name": "Chemin \"du Marché\" <b>", "name:ar": "طريق السوق", "width": 3.50, `
+      + `"note": "one\ntwo", "oneway": true, "lit": null, "ref": "", "a=b": "c", `
+      + `"description": `
+      + json.quote("m".repeat(letters))
+      + "}"
+  )
+}
+
+test "odd labels are kept just as they were, or else left off" {
+  tab = open_odd_labels(256)
+  labels = ["highway=road", `name=Chemin "du Marché" <b>`, "name:ar=طريق السوق", "width=3.50"]
+  expect listed(tab) == ["0–800 m {labels.join(" ")}"]
+  tab.click("Copy stretch 1")
+  expect tab.copied() == labels.join("\n")
+  expect downloaded(tab) == [
+    line_a_points
+      + ` {"highway":"road","name":"Chemin \"du Marché\" <b>",`
+      + `"name:ar":"طريق السوق","width":"3.50"}`,
+  ]
+}
+
+test "the longest label is kept, and fits a phone" {
+  set_time_limit(120s)
+  tab = open_odd_labels(255)
+  tab.resize(390, 800)
+  expect listed(tab)[0].ends_with("width=3.50 description={"m".repeat(255)}")
+  for part in ["html", ".steps", ".stretch"] { expect not tab.overflows_horizontally(css(part)) }
+  tab.click("Correct stretch 1")
+  expect not tab.overflows_horizontally(css("dialog[open]"))
+}
+
+test "her surface isn't her answer, doesn't go under the trees, and doesn't split the road" {
+  tab = open_labeled(`{"surface": "paved"}`)
+  expect lane(tab, "surface").is_empty()
+  tab.click("3. Surface")
+  mark(tab, "Paved", 0, 200)
+  tab.click("2. Hidden")
+  mark(tab, "Trees", 500, 800)
+  expect downloaded(tab) == [
+    `[[30.06,-1.95],[30.0645,-1.95]] {"highway":"road","surface":"paved"}`,
+    `[[30.0645,-1.95],[30.0645,-1.9473]] {"highway":"road","fixme":"not visible, line is a guess"}`,
+  ]
+  expect tab.texts(css(".piece")) == ["1", "2"] and tab.count(css(".shape .part")) == 2
+}
+
+test "the same labels in another order are another line, and one step to undo" {
+  tab = open_labeled(`{"a": 1, "b": 2}`)
+  expect listed(tab) == ["0–800 m highway=road a=1 b=2"]
+  tab.click("The road")
+  open_file(tab, feature_of(`{"b": 2, "a": 1}`, line_string(line_a_points)))
+  expect listed(tab) == ["0–800 m highway=road b=2 a=1"]
+  tab.click("Undo")
+  expect listed(tab) == ["0–800 m highway=road a=1 b=2"]
+}
+
+test "a line that was saved before labels were kept still opens, with none" {
+  tab = open_at("My road")
+  seen = `{"way":"track","sight":"clear","surface":"unsure","water":"dry"}`
+  tab.store(
+    :unsent,
+    "own-road",
+    `{"name":"","start":"","end":"","survey":{"seen":{"all":[{"from":0,"to":800,"value":`
+      + seen
+      + `}],"length":800}},"line":`
+      + line_a_points
+      + "}",
+  )
+  tab.reload()
+  expect downloaded(tab) == [line_a_points + ` {"highway":"track"}`]
+}
