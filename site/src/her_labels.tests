@@ -2,7 +2,7 @@
 import json
 import test_tabs { BrowserTab, css }
 import ./rules/helpers { feature_of, features_of, line_string }
-import ./steps { downloaded, lane, line_a_points, mark, open_at, open_file, stretches }
+import ./steps { downloaded, lane, line_a_points, mark, named_keys, open_at, open_file, stretches }
 
 with test_tabs
 
@@ -52,6 +52,7 @@ test "her labels are listed, copied and downloaded after the guide's, even after
     `[[30.06,-1.95],[30.0645,-1.95]] {"highway":"unclassified",` + rest,
     `[[30.0645,-1.95],[30.0645,-1.9473]] {"highway":"track",` + rest,
   ]
+  expect named_keys(tab) == ["highway"]
   tab.click("The road")
   expect tab.value("Name") == ""
 }
@@ -62,7 +63,7 @@ test "a stretch that's corrected to match its neighbor is joined to it, and keep
   tab.type("What kind of way is it?", "Road")
   expect tab.texts(css(".preview p")) == ["0–800 m highway=unclassified {kibeho}"]
   tab.click("Save correction")
-  expect listed(tab) == ["0–800 m highway=unclassified {kibeho}"]
+  expect listed(tab) == ["0–800 m highway=unclassified {kibeho}"] and named_keys(tab).is_empty()
 }
 
 test "her labels come and go with her line" {
@@ -71,12 +72,12 @@ test "her labels come and go with her line" {
   plain: List<Text> = ["0–500 m highway=unclassified", "500–800 m highway=track"]
   tab.click("The road")
   tab.click("Remove my line")
-  expect listed(tab) == plain
+  expect listed(tab) == plain and named_keys(tab).is_empty()
   tab.click("Undo")
-  expect listed(tab) == labeled
+  expect listed(tab) == labeled and named_keys(tab) == ["highway"]
   tab.click("The road")
   open_file(tab, "hello")
-  expect listed(tab) == labeled
+  expect listed(tab) == labeled and named_keys(tab) == ["highway"]
   tab.click("The road")
   open_file(tab, """
     <gpx><trk><name>Morning ride</name><trkseg>
@@ -85,7 +86,7 @@ test "her labels come and go with her line" {
       <trkpt lon="30.0645" lat="-1.9473"/>
     </trkseg></trk></gpx>
     """)
-  expect listed(tab) == plain
+  expect listed(tab) == plain and named_keys(tab).is_empty()
 }
 
 test "her download opens with the labels that its pieces share" {
@@ -96,7 +97,7 @@ test "her download opens with the labels that its pieces share" {
   expect listed(tab) == ["0–1,000 m highway=road"]
   tab.click("The road")
   open_file(tab, tab.downloads()[0].text())
-  expect listed(tab) == ["0–800 m highway=road {kibeho}"]
+  expect listed(tab) == ["0–800 m highway=road {kibeho}"] and named_keys(tab) == ["highway"]
 }
 
 test "a line of several features keeps the labels that they all have" {
@@ -113,6 +114,7 @@ test "a line of several features keeps the labels that they all have" {
     ),
   ]))
   expect listed(tab) == ["0–800 m highway=road name=Mill Lane"]
+  expect named_keys(tab) == ["ref", "source"]
 }
 
 fn open_odd_labels(letters: Size) -> BrowserTab {
@@ -131,6 +133,9 @@ test "odd labels are kept just as they were, or else left off" {
   expect listed(tab) == ["0–800 m {labels.join(" ")}"]
   tab.click("Copy stretch 1")
   expect tab.copied() == labels.join("\n")
+  expect named_keys(tab) == ["note", "oneway", "lit", "ref", "a=b", "description"]
+  tab.reload()
+  expect listed(tab).size == 1 and named_keys(tab).size == 6
   expect downloaded(tab) == [
     line_a_points
       + ` {"highway":"road","name":"Chemin \"du Marché\" <b>",`
@@ -148,6 +153,15 @@ test "the longest label is kept, and fits a phone" {
   expect not tab.overflows_horizontally(css("dialog[open]"))
 }
 
+test "a key that's empty or too long is named, and fits a phone" {
+  set_time_limit(120s)
+  long = "k".repeat(300)
+  tab = open_labeled(`{"": "a", ` + json.quote(long) + `: "b"}`)
+  tab.resize(390, 800)
+  expect listed(tab) == ["0–800 m highway=road"] and named_keys(tab) == ["“”", long]
+  for part in ["html", ".steps", ".download"] { expect not tab.overflows_horizontally(css(part)) }
+}
+
 test "her surface isn't her answer, doesn't go under the trees, and doesn't split the road" {
   tab = open_labeled(`{"surface": "paved"}`)
   expect lane(tab, "surface").is_empty()
@@ -160,6 +174,7 @@ test "her surface isn't her answer, doesn't go under the trees, and doesn't spli
     `[[30.0645,-1.95],[30.0645,-1.9473]] {"highway":"road","fixme":"not visible, line is a guess"}`,
   ]
   expect tab.texts(css(".piece")) == ["1", "2"] and tab.count(css(".shape .part")) == 2
+  expect named_keys(tab) == ["surface"]
 }
 
 test "the same labels in another order are another line, and one step to undo" {
@@ -185,5 +200,5 @@ test "a line that was saved before labels were kept still opens, with none" {
       + "}",
   )
   tab.reload()
-  expect downloaded(tab) == [line_a_points + ` {"highway":"track"}`]
+  expect downloaded(tab) == [line_a_points + ` {"highway":"track"}`] and named_keys(tab).is_empty()
 }

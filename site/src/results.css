@@ -10,6 +10,8 @@ h3 { font: 700 0.9rem / 1.5 var(--font-sans); letter-spacing: 0; }
 
 .download { display: flex; flex-wrap: wrap; gap: 0.5rem 0.9rem; align-items: center; }
 .download p { flex: 1 1 16rem; }
+.download .changed { flex-basis: 100%; padding: 0.5rem 0.75rem; border-radius: var(--radius); background: var(--warning-soft); }
+.changed code { background: var(--card); color: var(--foreground); }
 
 .stretch { display: grid; grid-template-columns: 1.7rem 6.5rem minmax(0, 1fr) auto; gap: 0.5rem 0.7rem; align-items: start; }
 .stretch:focus { background: var(--selected); outline: none; }

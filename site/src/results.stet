@@ -59,6 +59,8 @@ view Stretches() {
 }
 
 view Download(traced: Line) {
+  live changed_keys = stretches.changed_keys(desk.stretches, desk.current.labels)
+
   fn download() {
     text = pieces.geojson(pieces.split(traced, desk.current.survey, desk.current.labels))
     name = "{desk.current.title()}, labeled.geojson"
@@ -73,6 +75,15 @@ view Download(traced: Line) {
       "It’s already split and labeled. "
       <strong>"The file replaces your traced line, and mustn’t be uploaded beside it."</strong>
     </p>
+    if not @changed_keys.is_empty() {
+      <p class="changed">
+        "Check these labels from your line, which are missing or changed on at least one piece:"
+        for i, name in @changed_keys key i {
+          {if i == 0 { " " } else { ", " }}
+          <code>{if name.is_blank() { "“{name}”" } else { name }}</code>
+        }
+      </p>
+    }
   </div>
 }
 

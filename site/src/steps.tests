@@ -103,3 +103,10 @@ pub fn open_answered() -> BrowserTab {
   tab.click("Go on")
   tab
 }
+
+// The keys that the page names beside the download.
+pub fn named_keys(tab: BrowserTab) -> List<Text> {
+  keys = tab.texts(css(".download code"))
+  expect tab.has_text(css(".results"), "missing or changed") == not keys.is_empty()
+  keys
+}

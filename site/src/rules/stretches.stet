@@ -110,3 +110,10 @@ spec fn has_just_its_labels(labels: Labels, seen: Seen, hers: HerLabels) -> Bool
     }
   }
 }
+
+// The keys of the labels that her line had, and that some stretch lacks or has with another value.
+pub fn changed_keys(listed: [Stretch], hers: HerLabels) -> List<Text> {
+  hers.had
+    .filter(had => had.value is none or listed.any(it => it.value.labels.get(had.key) != had.value))
+    .map(had => had.key)
+}

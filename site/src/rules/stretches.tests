@@ -50,3 +50,19 @@ test "her own fixme doesn't make a guess, and doesn't hide one" {
   expect outline(hers, [mark(40, 60, :sight(:trees))])
     == ["0-100 highway=track *fixme=not visible, line is a guess ?"]
 }
+
+// The road is a track, and its first half is paved.
+fn changed(features: [Str]) -> List<Text> {
+  hers = HerLabels(features.map(properties))
+  survey = survey_of(100, [mark(0, 100, :way(:track)), mark(0, 50, :surface(:paved))])
+  changed_keys(of(survey, hers), hers)
+}
+
+test changed {
+  ["name=A highway=track surface=paved"]   => []
+  ["surface=dirt lit name=A highway=path"] => ["surface", "lit", "highway"]
+  ["highway=track surface=paved", ""]      => ["surface"]
+  ["highway=track", "highway=path"]        => ["highway"]
+  ["highway=track", "highway"]             => ["highway"]
+  ["name=A name=B ref=1 ref=1"]            => ["name"]
+}
