@@ -4,7 +4,8 @@
 import json
 import random { Rng }
 import test_tabs { BrowserTab, css }
-import ./steps { downloaded, fill_in, lane, mark, open_at, open_file, stretches }
+import ./rules/helpers { feature_of, line_string }
+import ./steps { downloaded, fill_in, lane, mark, named_keys, open_at, open_file, stretches }
 
 table Topic | step: Str    | question: Str              | blank: Str {
   way       | "1. Kind"    | "What kind of way is it?"  | "Can’t tell"
@@ -65,6 +66,47 @@ fn labels(meter: Meter) -> Text {
   text
 }
 
+// Her line's labels, each as "key=value".
+type Line = List<Text>
+
+fn key_of(label: Str) -> Text { label.cut('=').0 }
+
+fn guides(meter: Meter) -> List<Text> { labels(meter).lines().map(label => Text(label)) }
+
+fn with_hers(meter: Meter, line: Line) -> List<Text> {
+  var taken = guides(meter).map(key_of)
+  if meter[1] != "In plain view" { taken.extend(["surface", "bridge", "ford"]) }
+  guides(meter) + line.filter(label => not taken.has(key_of(label)))
+}
+
+fn listing(road: [Meter], line: Line?) -> List<Part> {
+  hers = line else []
+  parts(road.map(meter => with_hers(meter, hers).sorted().join("\n"))).map(part => {
+    meters = road[part.from..part.to]
+    first = guides(meters[0]).filter(label => meters.all(meter => guides(meter).has(label)))
+    rest = hers.filter(label => with_hers(meters[0], hers).has(label) and not first.has(label))
+    Part { ..part, text: (first + rest).join("\n") }
+  })
+}
+
+// Most of these are labels that the guide gives too.
+fn any_line(edit rng: Rng) -> Line {
+  all: List<Text> = [
+    "name=Mill Lane",
+    "highway=track",
+    "surface=paved",
+    "bridge=yes",
+    "layer=1",
+    "ford=yes",
+    "fixme=not visible, line is a guess",
+  ]
+  rng.sample(all, 5)
+}
+
+fn as_json(labels: Str) -> Text {
+  `{"` + labels.replace("=", `":"`).replace("\n", `","`) + `"}`
+}
+
 fn marks(road: [Meter], topic: Topic) -> List<Part> {
   parts(road.map(meter => meter[Int(topic)])).filter(part => part.text != topic.blank)
 }
@@ -82,10 +124,10 @@ fn any_part(edit rng: Rng, topic: Topic, length: Int) -> Part {
 // Her line runs east along the equator, and has a point 0.2 m past its third meter.
 fn longitude(meters: F64) -> F64 { meters / 111_194.926_645 }
 
-fn open_line(tab: BrowserTab, length: Int) {
+fn open_line(tab: BrowserTab, length: Int, line: Line) {
   points = [0.0, 3.2, F64(length)].map(meters => (longitude(meters), 0.0))
   tab.click("The road")
-  open_file(tab, json.fill(`{"type":"LineString","coordinates":?}`, points))
+  open_file(tab, feature_of(as_json(line.join("\n")), line_string(json.encode(points))))
 }
 
 fn piece(part: Part, length: Int) -> Text {
@@ -100,8 +142,7 @@ fn piece(part: Part, length: Int) -> Text {
     }
   }
 
-  properties = part.text.replace("=", `":"`).replace("\n", `","`)
-  "{json.encode(points)} \{\"{properties}\"}"
+  "{json.encode(points)} {as_json(part.text)}"
 }
 
 type Change =
@@ -116,13 +157,7 @@ type Change =
   | go_on_plainly
 
 // Makes one change, both on the page and in the model. The last two leave the model as it was.
-fn make(
-  change: Change,
-  tab: BrowserTab,
-  edit road: List<Meter>,
-  edit has_line: Bool,
-  edit rng: Rng,
-) {
+fn make(change: Change, tab: BrowserTab, edit road: List<Meter>, edit line: Line?, edit rng: Rng) {
   topic = Topic.all[rng.below(4)]
   part = any_part(edit rng, topic, road.size)
   match change {
@@ -143,7 +178,7 @@ fn make(
       }
     }
     :correct => {
-      listed = parts(road.map(labels))
+      listed = listing(road, line)
       (index, before) = (rng.below(listed.size), copy road)
       tab.click("Your labels")
       tab.click("Correct stretch {index + 1}")
@@ -159,9 +194,10 @@ fn make(
       length = 6 + rng.below(10)
 
       // While a line is open, only another line can change the length.
-      has_line = has_line or change == :open_line
-      if has_line {
-        open_line(tab, length)
+      if line is not none or change == :open_line {
+        opened = any_line(edit rng)
+        open_line(tab, length, opened)
+        line = opened
       } else {
         tab.click("The road")
         tab.type("Length in meters", "{length}")
@@ -170,10 +206,10 @@ fn make(
 
       road = List.filled_by(length, at => road.get(at) else blank_meter())
     }
-    :remove_line => if has_line {
+    :remove_line => if line is not none {
       tab.click("The road")
       tab.click("Remove my line")
-      has_line = false
+      line = none
     }
     :clear => {
       tab.click(topic.step)
@@ -188,15 +224,18 @@ fn make(
   }
 }
 
-fn expect_shown(tab: BrowserTab, road: [Meter], has_line: Bool) {
+fn expect_shown(tab: BrowserTab, road: [Meter], line: Line?) {
   for topic in Topic.all {
     expect lane(tab, topic.name) == marks(road, topic).map(part => "{part.text} {part.extent()}")
   }
 
-  listed = parts(road.map(labels))
+  listed = listing(road, line)
   tab.click("Your labels")
   expect stretches(tab) == listed.map(part => "{part.extent()} {part.text.replace("\n", " ")}")
-  guesses = listed.filter(part => part.text.contains("fixme") or part.text.contains("highway=road"))
+  guesses = listed.filter(
+    part => road[part.from..part.to].map(labels)
+      .any(text => text.contains("fixme") or text.contains("highway=road"))
+  )
   expect tab.texts(css(".stretch.guessed h3")) == guesses.map(part => part.extent())
   expect tab.count(css(".piece.guessed")) == guesses.size
 
@@ -204,8 +243,10 @@ fn expect_shown(tab: BrowserTab, road: [Meter], has_line: Bool) {
   for i, part in listed { whole += "\n\nStretch {i + 1}: {part.extent()}\n{part.text}" }
   tab.click("Copy all stretches")
   expect tab.copied() == whole
-  expect tab.is_visible("Download my line") == has_line
-  if has_line {
+  expect tab.is_visible("Download my line") == (line is not none)
+  changed = (line else []).filter(label => listed.any(part => not part.text.lines().has(label)))
+  expect named_keys(tab) == changed.map(key_of)
+  if line is not none {
     expect downloaded(tab) == listed.map(part => piece(part, road.size))
   }
 }
@@ -216,21 +257,21 @@ test "the page agrees with a plain list of meters" with test_tabs {
   tab = open_at("My road")
   tab.type("Length in meters", "12")
   tab.press("tab")
-  var rng = random.new(each(0..4)), road = List.filled(12, blank_meter()), has_line = false
-  for _ in 0..8 { make(:add, tab, edit road, edit has_line, edit rng) }
+  var rng = random.new(each(0..4)), road = List.filled(12, blank_meter()), line: Line? = none
+  for _ in 0..8 { make(:add, tab, edit road, edit line, edit rng) }
   var changes: List<Change> = Change.all + [:move, :move, :remove, :correct]
   rng.shuffle(edit changes)
   for change in changes {
-    (before, had_line) = (copy road, has_line)
-    make(change, tab, edit road, edit has_line, edit rng)
-    expect_shown(tab, road, has_line)
-    if (road != before or has_line != had_line) and rng.chance(0.3) {
+    (before, line_before) = (copy road, copy line)
+    make(change, tab, edit road, edit line, edit rng)
+    expect_shown(tab, road, line)
+    if (road != before or line != line_before) and rng.chance(0.3) {
       tab.click("Undo")
-      expect_shown(tab, before, had_line)
+      expect_shown(tab, before, line_before)
       tab.click("Redo")
     }
   }
 
   tab.reload()
-  expect_shown(tab, road, has_line)
+  expect_shown(tab, road, line)
 }
