@@ -33,7 +33,7 @@ The page's own labeling guide is the project's sample guide. It's in OpenStreetM
 - A drag lands on round numbers, or on an earlier edge that's close. If both its ends would land on the same distance, it gives the nearest whole meters instead, and at least 1 m. A handle stops a meter short of the other one. A click picks nothing.
 - A mark or a stretch that's too thin to press is widened on the strip to at least 12 pixels, about its middle. It takes the room from blank road, or from a neighbor that has more than it needs. It never moves off its own place, so one that's between two other thin ones may stay thin.
 - A double click on **Mark it** counts as one press.
-- In a window that's at least 768 pixels wide, warnings show in place of the title, away from the question. All of the title is hidden until they've gone. In a narrower one they're at the foot.
+- In a window that's at least 768 pixels wide, warnings show in place of the title, away from the question. All of the title is hidden until they've gone. Stet's own notices, such as for a save that fails, go to the right of it. In a narrower one they're at the foot.
 - The practice coach accepts an edge that's up to 20 m out, even if this puts a surface on ground under the trees. It checks each question by itself.
 - Two saves from two tabs within a few milliseconds may lose one, with no warning, since a browser has no lock on its storage.
 

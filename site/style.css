@@ -4,6 +4,8 @@
 
 :root {
   --radius: 8px;
+  --page-width: 78rem;
+  --page-padding: clamp(0.6rem, 2.5vw, 2rem);
   --sure: #17687a;
   --guessed: #f5dc7a;
   --font-heading: "Iowan Old Style", Charter, "Bitstream Charter", Georgia, serif;
@@ -15,13 +17,13 @@ main {
   display: grid;
   grid-template-columns: minmax(0, 1fr);
   gap: 1rem;
-  max-width: 78rem;
+  max-width: var(--page-width);
   margin-inline: auto;
   overflow-x: clip;
-  padding: 1.25rem clamp(0.6rem, 2.5vw, 2rem) 3rem;
+  padding: 1.25rem var(--page-padding) 3rem;
 }
 
-h1 { font-size: clamp(1.6rem, 4vw, 2rem); }
+h1 { width: fit-content; font-size: clamp(1.6rem, 4vw, 2rem); }
 h2 { font-family: var(--font-heading); font-size: 1.45rem; }
 h2, h3, p { margin-bottom: 0; }
 
@@ -45,6 +47,11 @@ code { overflow-wrap: anywhere; white-space: pre-wrap; unicode-bidi: isolate; }
 /* The question's controls are at the foot of a laptop's window, so warnings go over the title.
    #notices holds Stet's own, such as for a save that fails. */
 @media (min-width: 48rem) {
-  .toasts { --toasts-inset: 1rem auto auto 1rem; }
-  #notices { inset: 1rem auto auto 23rem; max-width: 22rem; margin: 0; translate: none; }
+  :root { --warnings-left: calc(max(0px, 50% - var(--page-width) / 2) + var(--page-padding) - 0.5rem); }
+  .toasts { --toasts-inset: 0.5rem auto auto var(--warnings-left); }
+  #notices { inset: 1rem auto auto calc(var(--warnings-left) + 21.5rem); max-width: 21rem; margin: 0; translate: none; }
+
+  /* In a wider font, or once she has scrolled, part of the title would still stick out.
+     It's made transparent, and not hidden, so that a screen reader still has it. */
+  .masthead:has(~ * .toast) > hgroup { opacity: 0; }
 }

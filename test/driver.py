@@ -43,6 +43,17 @@ class Tab:
             self.find(label, then=".click()")
 
 
+def evaluate(tab, expression):
+    return tab.call("Runtime.evaluate", expression=expression).get("result", {})
+
+
+def wait_until(is_done, what):
+    deadline = time.monotonic() + PATIENCE
+    while not is_done():
+        assert time.monotonic() < deadline, f"gave up waiting for {what}"
+        time.sleep(0.02)
+
+
 @contextlib.contextmanager
 def browser(profile):
     """Opens the page, and afterward kills the browser with no chance to write anything."""

@@ -4,24 +4,13 @@
 A page test's clock is simulated, so it can't say how long she waits.
 """
 import contextlib, json, pathlib, tempfile, time
-from driver import PATIENCE, browser
+from driver import browser, evaluate, wait_until
 
 MOST_SECONDS = 2
 
 
 def equator(count):
     return [[round(30 + i * 0.00008, 5), 0] for i in range(count)]
-
-
-def evaluate(tab, expression):
-    return tab.call("Runtime.evaluate", expression=expression).get("result", {})
-
-
-def wait_until(is_done, what):
-    deadline = time.monotonic() + PATIENCE
-    while not is_done():
-        assert time.monotonic() < deadline, f"gave up waiting for {what}"
-        time.sleep(0.02)
 
 
 def open_line(tab, path, points):

@@ -110,3 +110,11 @@ pub fn named_keys(tab: BrowserTab) -> List<Text> {
   expect tab.has_text(css(".results"), "missing or changed") == not keys.is_empty()
   keys
 }
+
+// It starts northward near the top of its drawing, and then bends round to the south.
+pub fn open_hooked_line() -> BrowserTab {
+  tab = open_at("My road")
+  tab.resize(1280, 800)
+  open_file(tab, line_string("[[30,-2],[30,-1.999],[30.004,-1.999],[30.004,-2.004]]"))
+  tab
+}

@@ -1,6 +1,6 @@
 // Where a warning is drawn.
 import test_tabs { BrowserTab, css, wait }
-import ./steps { fill_in, mark, open_at }
+import ./steps { fill_in, mark, open_at, open_hooked_line }
 
 with test_tabs
 
@@ -53,4 +53,28 @@ test "no kind of warning covers any question, wherever she has scrolled" {
   expect tab.count(css(".toast")) == 4
   expect tab.has_text(css("#notices"), "couldn't be saved")
     and tab.has_text(css("#notices"), "580 m")
+}
+
+test "a warning covers the whole title, and no button" {
+  set_time_limit(120s)
+  tab = open_hooked_line()
+  tab.resize(each(768, 1280, 1440, 1920), 800)
+  tab.click("1. Kind")
+  tab.paste("Starts at", "-1.99, 30")
+  tab.scroll_by(css("#step-heading"), 0.0, -1000.0)
+  wait(1s)
+  (warning, title) = (tab.bounding_box(css(".toast")), tab.bounding_box(css("h1")))
+  expect warning.x <= title.x and title.x + title.width <= warning.x + warning.width
+  expect warning.y <= title.y and title.y + title.height <= warning.y + warning.height
+  expect not tab.bounding_boxes(css("button:not(.toast *)")).any(button => button.overlaps(warning))
+}
+
+test "one of Stet's own notices covers none of the title" {
+  set_time_limit(120s)
+  tab = open_at("2. Hidden")
+  tab.resize(each(768, 1440), 800)
+  tab.set_storage_full(true)
+  mark(tab, "Cloud", 0, 100)
+  title = tab.bounding_box(css("h1"))
+  expect tab.bounding_box(css("#notices")).x >= title.x + title.width
 }
