@@ -5,6 +5,7 @@ import ../rules/line { Line, Point }
 import ../rules/pieces
 import ../rules/survey { Survey }
 import ./frame { Frame, height, width }
+import ./start_word { Spot }
 
 fn polyline(points: [Point], fitted: Frame) -> Text {
   points
@@ -17,6 +18,7 @@ fn polyline(points: [Point], fitted: Frame) -> Text {
 
 pub view Shape(traced: Line, survey: Survey, labels: HerLabels, picked: Span?) {
   live fitted = Frame(traced.points)
+  live spots = traced.points.map(place => @fitted.spot(place))
   live all_pieces = pieces.split(traced, survey, labels)
 
   <svg
@@ -48,16 +50,14 @@ pub view Shape(traced: Line, survey: Survey, labels: HerLabels, picked: Span?) {
         r={if is_on_guess { 1.2 } else { 2.0 }}
       />
     }
-    <StartDot spot={@fitted.spot(traced.points[0])}/>
+    <StartDot spots={@spots}/>
   </svg>
 }
 
-// Its word goes on the side that's away from the middle, where there's less of the line.
-view StartDot(spot: (F64, F64)) {
-  (x, y) = spot
+view StartDot(spots: List<Spot>) {
+  (x, y) = spots[0]
+  (word_x, word_y) = start_word.middle(spots)
 
   <circle class="start" cx={x} cy={y} r="5.5"/>
-  <text x={x} y={if y < height / 2.0 { y - 13.0 } else { y + 23.0 }}>
-    "Start"
-  </text>
+  <text class="start-word" x={word_x} y={word_y} dy="0.35em">"Start"</text>
 }

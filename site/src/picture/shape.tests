@@ -1,6 +1,6 @@
 import test_tabs { BrowserTab, css }
 import ../rules/helpers { line_string }
-import ../steps { fill_in, open_at, open_file, open_line_a, open_line_a_answered }
+import ../steps { fill_in, open_at, open_file, open_hooked_line, open_line_a, open_line_a_answered }
 
 with test_tabs
 
@@ -62,4 +62,16 @@ test "Mark it and the whole line stay in view at 1280 by 800, and a phone fits t
     tab.click(step)
     expect not tab.overflows_horizontally(css("html"))
   }
+}
+
+test "the word Start is beside the start of a line that sets out toward the edge, and off it" {
+  set_time_limit(120s)
+  tab = open_hooked_line()
+  tab.click("1. Kind")
+  (word, dot) = (tab.bounding_box(css(".start-word")), tab.bounding_box(css(".shape .start")))
+  expect tab.texts(css(".start-word")) == ["Start"] and tab.count(css(".shape .picked")) == 1
+
+  // The line goes straight up from the dot, and comes back down far to its right.
+  expect dot.y + dot.height < word.y < dot.y + dot.height + 15.0
+  expect word.x < dot.x and dot.x + dot.width < word.x + word.width
 }
