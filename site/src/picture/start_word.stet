@@ -35,8 +35,8 @@ fn touches(line: [Spot], middle: Spot, room: F64) -> Bool {
   false
 }
 
-fn is_in_drawing(middle: Spot) -> Bool {
-  half_width <= middle.0 <= width - half_width and half_height <= middle.1 <= height - half_height
+fn moved_into_drawing(x: F64, y: F64) -> Spot {
+  (x.clamp(half_width, width - half_width), y.clamp(half_height, height - half_height))
 }
 
 // The middle of the word. Its first choice is the side that's away from the drawing's middle, and
@@ -45,14 +45,13 @@ pub fn middle(line: [Spot]) -> Spot {
   (x, y) = line[0]
   outward = if y < height / 2.0 { -1.0 } else { 1.0 }
   choices = [11.0, 17.0, 23.0].flat_map(gap => directions.map(((right, down)) => {
-    (x + right * (half_width + gap), y + outward * down * (half_height + gap))
+    moved_into_drawing(x + right * (half_width + gap), y + outward * down * (half_height + gap))
   }))
 
   // A part that she's picking is drawn 18 wide, and the rest of her line 8.
   for room in [10.0, 5.0] {
     for choice in choices {
-      if not is_in_drawing(choice) or touches(north_arrow, choice, 7.0) { continue }
-      if not touches(line, choice, room) { return choice }
+      if not touches(north_arrow, choice, 7.0) and not touches(line, choice, room) { return choice }
     }
   }
 

@@ -13,6 +13,10 @@ test "it keeps inside the drawing, and off the north arrow" {
   expect middle([(226.0, 34.0), (34.0, 34.0)]) == (226.0, 52.0)
 }
 
+test "it's moved in from the edge, if that's the only room" {
+  expect middle([(34.0, 224.0), (173.0, 100.0), (35.0, 262.0)]) == (18.0, 194.0)
+}
+
 test "where her line is on every side, the word stays by its start" {
   zigzag = List.filled_by(40, i => (if i % 2 == 0 { 34.0 } else { 226.0 }, 34.0 + F64(i) * 5.0))
   expect middle([(130.0, 100.0)] + zigzag) == (130.0, 82.0)
