@@ -1,5 +1,5 @@
 #!/usr/bin/env python3
-"""Opens, marks, reloads and downloads a line of 10,000 points in the built page, and times each.
+"""Opens, marks, reloads and downloads a line of 10,000 points and 1,000 labels, and times each.
 
 A page test's clock is simulated, so it can't say how long she waits.
 """
@@ -7,6 +7,7 @@ import contextlib, json, pathlib, tempfile, time
 from driver import browser, evaluate, wait_until
 
 MOST_SECONDS = 2
+LABELS = {f"key{i}".ljust(255, "k"): "v" * 255 for i in range(1000)}
 
 
 def equator(count):
@@ -14,7 +15,8 @@ def equator(count):
 
 
 def open_line(tab, path, points):
-    path.write_text(json.dumps({"type": "LineString", "coordinates": points}))
+    geometry = {"type": "LineString", "coordinates": points}
+    path.write_text(json.dumps({"type": "Feature", "properties": LABELS, "geometry": geometry}))
     tab.click("The road")
     tab.find("Open my line")
     field = evaluate(tab, "document.querySelector('input[type=file]')")["objectId"]
@@ -56,7 +58,7 @@ with tempfile.TemporaryDirectory(ignore_cleanup_errors=True) as name:
 
         [piece] = json.loads(download.read_text())["features"]
         assert piece["geometry"]["coordinates"] == equator(10_000)
-        assert piece["properties"] == {"highway": "track"}
+        assert list(piece["properties"].items()) == [("highway", "track"), *LABELS.items()]
 
         open_line(tab, folder / "too-large.json", equator(10_001))
         refusal = "document.body.innerText.includes('Its line has over 10,000 points.')"
