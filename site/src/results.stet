@@ -80,7 +80,9 @@ view Download(traced: Line) {
         "Check these labels from your line, which are missing or changed on at least one piece:"
         for i, name in @changed_keys key i {
           {if i == 0 { " " } else { ", " }}
-          <code>{if name.is_blank() { "“{name}”" } else { name }}</code>
+          <code>
+            {if name.is_blank() { "“{name}”" } else { name }}
+          </code>
         }
       </p>
     }

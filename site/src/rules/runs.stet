@@ -49,6 +49,21 @@ pub fn Runs.touching(self, from: Size, to: Size) -> List<Run<T>> {
   @all.filter(run => run.from < to and from < run.to)
 }
 
+pub fn Runs.values_between(self, from: Size, to: Size) -> List<T> {
+  require from < to
+
+  claim every meter in from..min(to, @length) {
+    any value in result { @at(meter) == some(value) }
+  }
+
+  claim every value in result {
+    any meter in from..to { @at(meter) == some(value) }
+  }
+
+  prove every run in @touching(from, to) { @at(max(run.from, from)) == some(run.value) }
+  @touching(from, to).map(run => run.value)
+}
+
 pub proof fn Runs.changes_unless_one_run(self, from: Size, to: Size) {
   claim if from < to <= @length and @touching(from, to).size != 1 {
     any meter in from..to { @at(meter) != @at(from) }
