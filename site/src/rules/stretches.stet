@@ -145,13 +145,10 @@ proof fn shared_is_enough(seen: Seen, shared: [Label], hers: HerLabels, key: Tex
   claim combined_value(shared, changes_at(seen, hers).withholds, hers, key)
     == value_at(seen, hers, key)
 
-  if shared.last_where(label => label.key == key) is some(label) {
-    guide_stands(seen, hers, label)
-  } else if guide.labels(seen).last_where(label => label.key == key) is some(label) {
-    prove not shared.has(label)
+  if shared.last_where(label => label.key == key) is none
+      and guide.labels(seen).last_where(label => label.key == key) is some(label) {
     prove not changes_at(seen, hers).added.has(label)
     prove hers.kept.get(key) == label.value
-    prove if needs_sight(key) { seen.sight == :clear }
   }
 }
 
@@ -273,10 +270,6 @@ spec fn lacks_ground(labels: Labels) -> Bool {
 proof fn hidden_lacks_ground(seen: Seen, hers: HerLabels, labels: Labels) {
   require gives(seen, hers, labels)
   claim seen.sight == :clear or lacks_ground(labels)
-
-  prove labels.get("surface") == value_at(seen, hers, "surface")
-  prove labels.get("bridge") == value_at(seen, hers, "bridge")
-  prove labels.get("ford") == value_at(seen, hers, "ford")
 }
 
 spec fn is_right(stretch: Stretch, survey: Survey, hers: HerLabels) -> Bool {
