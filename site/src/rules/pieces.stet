@@ -1,8 +1,9 @@
 // Her line, split into a piece for each stretch, and the file that she gets back.
 import json { Json }
 import ./her_labels { HerLabels }
+import ./labeling { Labels }
 import ./line { Line, Point, hers }
-import ./stretches { Labels, Stretch }
+import ./stretches { Stretch }
 import ./survey { Survey }
 
 pub data Piece { stretch: Stretch, points: List<Point> }
