@@ -11,7 +11,7 @@ It's a web page with no server, written in Stet. Stet's pages are experimental, 
 
 1. Begin on the **practice road**, which has a picture to read and can check your answers. Or choose **My road**, give its length and landmarks, and the strip sketches it as you answer. If you have your traced line as GeoJSON or GPX, press **Open my line**, and the page measures and draws it.
 2. Answer four questions: its kind, where it's hidden, its surface, and where it crosses water. Pick what you see, say where it starts and stops by dragging or typing, or with a line open by pasting a place, and press **Mark it**. If nothing is hidden, or there's no water, just go on.
-3. In **Your labels**, copy each stretch's labels and the questions. With a line open, **Download my line** gives it back split and labeled.
+3. In **Your labels**, copy each stretch's labels and the questions. With a line open, **Download my line** gives it back split and labeled, and keeps the labels that it already had.
 
 To take back an answer that isn't marked yet, press **Clear**. To change one that is, press it on the strip, press **Correct** on a stretch, or undo. Both roads are saved in your browser, which asks before you leave with anything unsaved. Undo lasts until you reload, or until another tab changes that road.
 
@@ -33,7 +33,7 @@ The page's own labeling guide is the project's sample guide. It's in OpenStreetM
 - A drag lands on round numbers, or on an earlier edge that's close. If both its ends would land on the same distance, it gives the nearest whole meters instead, and at least 1 m. A handle stops a meter short of the other one. A click picks nothing.
 - A mark or a stretch that's too thin to press is widened on the strip to at least 12 pixels, about its middle. It takes the room from blank road, or from a neighbor that has more than it needs. It never moves off its own place, so one that's between two other thin ones may stay thin.
 - A double click on **Mark it** counts as one press.
-- In a window that's at least 768 pixels wide, warnings show in place of the title, away from the question. All of the title is hidden until they've gone. Stet's own notices, such as for a save that fails, go to the right of it. In a narrower one they're at the foot.
+- In a window that's at least 768 pixels wide, warnings and other messages show in place of the title, away from the question. All of the title is hidden until they've gone. Stet's own notices, such as for a save that fails, go to the right of it. In a narrower one they're at the foot.
 - The practice coach accepts an edge that's up to 20 m out, even if this puts a surface on ground under the trees. It checks each question by itself.
 - Two saves from two tabs within a few milliseconds may lose one, with no warning, since a browser has no lock on its storage.
 
@@ -50,12 +50,12 @@ The page's own labeling guide is the project's sample guide. It's in OpenStreetM
 
 ### The labels that her line already has
 
-- **What's kept.** A GeoJSON feature's properties. Text is unchanged, and a number becomes text, as it's written. A GPX file has none. Where several features make up her line, only the labels that they all have with the same value are kept. A feature that adds no point to the line doesn't count. If a feature gives a key twice, the last value counts.
+- **What's kept.** A GeoJSON feature's properties. Text is unchanged, and a number becomes text, as it's written. A GPX file has none. Where several features make up her line, only the labels that they all have with the same value are kept. A feature with no line, or an empty one, doesn't count. If a feature gives a key twice, the last value is kept, and the key is named if the two differ.
 - **What's left off.** Any other value, a key with "=" in it, and a key or value that's empty, has a line break or is over 255 characters. Characters are Unicode code points, and any of Unicode's line breaks counts. Text that's garbled because it isn't UTF-8 is left off too.
 - **They go on each stretch,** after the guide's and in the file's order: in the list, a correction's preview, the copied text and the download. Where the guide gives a stretch the same key, the guide's value stands.
 - **A hidden stretch doesn't get her `surface`, `bridge` or `ford`,** since it never gets those labels.
 - **Neighbors that her labels make identical are joined.** If her line had `surface=paved`, marking part of it Paved doesn't split it. A label is listed as the guide's only if the guide gives it to the whole stretch, and a stretch is a guess if any of it is.
-- **Beside the download,** the page names the key of each label that her line had, kept or not, that any piece lacks or has with another value. If there's none, it says nothing.
+- **Beside the download,** the page names the key of each label that her line had, kept or not, that any piece lacks or has with another value. An empty key is shown as “”. If there's none, it says nothing.
 - **They're saved with the line,** and come and go with it. They don't fill in her answers or the road's name. A line that was saved before they were kept has none.
 
 ## Its rules
@@ -65,31 +65,33 @@ The page's own labeling guide is the project's sample guide. It's in OpenStreetM
 | Rule | Proved | Only tested |
 |-|-|-|
 | The stretches cover the road exactly. | They run from 0 to its length, none is empty, and every meter is in exactly one. | The distances that are listed, drawn and copied. |
-| Neighbors with identical labels are joined. | No two neighbors have the same labels, in any order, and a stretch has the guide's labels for each of its meters. | The advice on where to split her line. |
-| A stretch she couldn't see never gets a surface label. | A stretch with even one meter marked hidden has no surface, bridge or ford label. Marking, moving, removing or correcting a kind, a surface or a crossing never changes what's hidden. | The hidden parts that the strip draws. |
-| Each stretch gets the right labels. | It gets its kind's `highway` label, and where it's visible, just the surface, bridge or ford that she reported. Every bridge, and nothing else, gets a `layer`. Just the hidden parts and the guessed crossings get a `fixme`, and it's the one for that case. No key is given twice. | How the labels are spelled, and the text that's copied. |
-| A guess isn't passed off as seen. | A stretch counts as a guess just if it's hidden, of unknown kind or has a guessed crossing. | That the strip and the list show it as one. |
+| Neighbors with identical labels are joined. | No two neighbors have the same labels, in any order and counting her line's, and a stretch has the right labels for each of its meters. | The advice on where to split her line. |
+| A stretch she couldn't see never gets a surface label. | A stretch with even one meter marked hidden has no surface, bridge or ford label, even if her line had one. Marking, moving, removing or correcting a kind, a surface or a crossing never changes what's hidden. | The hidden parts that the strip draws. |
+| The guide gives each stretch the right labels. | It gives its kind's `highway` label, and where it's visible, just the surface, bridge or ford that she reported. Every bridge, and nothing else, gets a `layer`. Just the hidden parts and the guessed crossings get a `fixme`, and it's the one for that case. No key is given twice. | How the labels are spelled, and the text that's copied. |
+| A guess isn't passed off as seen. | A stretch counts as a guess just if some of it is hidden, of unknown kind or has a guessed crossing. | That the strip and the list show it as one. |
 | Correcting one stretch leaves her other answers intact. | Marking, moving, removing and correcting each set just the questions that she changed, on just those meters. A moved or removed mark leaves its own question blank. A new length keeps every answer that's still on the road. | That the page passes on the mark, the stretch and the answers that she picked. |
 | What she's given to change is what she said. | A lane's marks match her answers and leave none out. A correction begins with the stretch's answer, or with none just if that varies. A part that's offered for marking has no answer to that question yet. | That a part is offered at all, and how all of these are drawn. |
 | Whatever is in doubt is asked about. | Each unknown kind or surface, hidden part and water crossing has its question, in the road's order. No question covers a meter that it doesn't apply to. | Their wording, and that each is asked just once. |
 | A drag always picks a part that can be marked. | The part that's worked out for a drag or a handle is on the road, and at least 1 m long. | That it's where she dragged, and that the page fills it in. |
 | Going on with no distances, or pressing Clear, never changes a mark. | Moving to the next step and clearing an answer save nothing, by Stet's experimental model of a page. What counts as nothing to mark is never a hidden part, a crossing, an opened mark or an answer with a distance. | That the buttons do only that, and that any other answer is kept, marked or reported. |
 | The downloaded pieces, laid end to end, are her line. | They run from her first point to her last, and each begins where the one before ends. They have all her points, unmoved and in order, and any other point is where two pieces meet. | Reading her file, joining its lines and measuring them. That a split is at the right place, and that the file has just these pieces. |
-| Each piece has at least two points, and its stretch's labels. | There's one piece for each stretch, in order, with that stretch's labels and two or more points. | That the labels are written as its properties, and match the page's list. |
-| Opening a line is like any new length. | The road gets that line and its length, and keeps its names and every answer that's still on it. | The warning, the undo, and removing the line. |
+| Each piece has at least two points, and its stretch's labels. | There's one piece for each stretch, in order, with that stretch's labels and two or more points. | That the labels are written as its properties, and match the page's list. They're held in a map, so no key can be there twice. |
+| Her labels are kept. | A label is kept just if every feature has it with the same value, and it passes the test for a label. Each key on a stretch has the guide's value, or else hers, and there are no others. The exception is a hidden stretch's surface, bridge and ford. | Reading the properties from her file, and which features count. The test for a label: its length, line breaks and "=". The labels' order and reasons. |
+| A label that her line had is on every piece, unchanged, or its key is named. | That holds for every property that was read, kept or not. Only keys that her line had are named. | That the page shows those keys, that it names none needlessly, and that they outlast a reload. |
+| Opening a line is like any new length. | The road gets that line, its labels and its length, and keeps its names and every answer that's still on it. | The warning, the undo, and removing the line. |
 
 Three claims in site/src/app.stet cover every control, and rest on Stet's experimental model of a page. **Start over** only ever follows a yes in a dialog, a line is opened only if it was read from a file and not refused, and only the desk writes to storage. That no other control clears a road is only tested, and so is that a refused file or place changes nothing.
 
 **Checked as the page runs:**
 
-- A saved road is used only if its parts cover it exactly and it's from 1 m to 100 km long, and if any line that it has could be opened and is just as long. Otherwise she's warned, and the next change sets the damaged text aside.
+- A saved road is used only if its parts cover it exactly and it's from 1 m to 100 km long, and if any line that it has could be opened and is just as long. Any labels that it keeps have to be ones that could be kept, and to have a line. Otherwise she's warned, and the next change sets the damaged text aside.
 - A change, an undo or a redo is saved only if the saved road is still the one that's shown. If this tab had missed another's change, it catches up, changes nothing and tells her. That can't catch two saves within a few milliseconds.
 
-All the rest is only tested: the practice coach, saving, undo, the warnings about work that isn't kept, which files are refused, pasted places, the places in the questions, how wide a mark is to press, and what the page draws. site/src/model.tests plays whole sessions beside a plain list of meters, to check the page between the proofs. test/killed_browser.py kills Chromium, to check that her marks outlast a crash, and test/largest_line.py times a line of 10,000 points. Both need Python. Run `stet test --scripts`.
+All the rest is only tested: the practice coach, saving, undo, the warnings about work that isn't kept, which files are refused, pasted places, the places in the questions, how wide a mark is to press, where warnings and the word "Start" go, and what the page draws. site/src/model.tests plays whole sessions beside a plain list of meters, to check the page between the proofs. test/killed_browser.py kills Chromium, to check that her marks outlast a crash, test/largest_line.py times a line of 10,000 points and 1,000 labels, and test/covered_title.py checks that a warning hides the title. They need Python. Run `stet test --scripts`.
 
 ## The code
 
-- site/src/rules has the rules, with no vars or views. Start with runs.stet, then survey.stet and guide.stet. For her line, read line.stet and then pieces.stet. tags.stet reads GPX's XML by hand, since this kit leaves out Stet's xml module.
+- site/src/rules has the rules, with no vars or views. Start with runs.stet, then survey.stet, guide.stet and stretches.stet. For her line, read line.stet and then pieces.stet, and for its labels, her_labels.stet and then labeling.stet. tags.stet reads GPX's XML by hand, since this kit leaves out Stet's xml module.
 - site/src/desk.stet has the saved roads and undo, and interview.stet has the answer that's being filled in. losses.stet warns her of work that isn't kept.
 - site/src/picture draws a road from above, and her line's shape. The other files are the page's views and their wording.
 
