@@ -55,7 +55,7 @@ The page's own labeling guide is the project's sample guide. It's in OpenStreetM
 - **They go on each stretch,** after the guide's and in the file's order: in the list, a correction's preview, the copied text and the download. Where the guide gives a stretch the same key, the guide's value stands.
 - **A hidden stretch doesn't get her `surface`, `bridge` or `ford`,** since it never gets those labels.
 - **Neighbors that her labels make identical are joined.** If her line had `surface=paved`, marking part of it Paved doesn't split it. A label is listed as the guide's only if the guide gives it to the whole stretch, and a stretch is a guess if any of it is.
-- **Beside the download,** the page names the key of each label that her line had, kept or not, that any piece lacks or has with another value. An empty key is shown as “”. If there's none, it says nothing.
+- **Beside the download,** the page names the key of each label that her line had, kept or not, that any piece lacks or has with another value. If there's none, it says nothing. An empty key is shown as “”.
 - **They're saved with the line,** and come and go with it. They don't fill in her answers or the road's name. A line that was saved before they were kept has none.
 
 ## Its rules
