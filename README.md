@@ -60,31 +60,37 @@ The page's own labeling guide is the project's sample guide. It's in OpenStreetM
 
 ## Its rules
 
-`stet prove` proves the claims for every road and every set of answers. Most are in site/src/rules, and cover an answer from when it's marked.
+`stet prove` proves the middle column below, for every road and every set of answers. Most of the claims are in site/src/rules.
 
-| Rule | Proved | Only tested |
+The proofs are about what's worked out from her marked answers and her line. For every rule, two things are only tested: that the page passes on what she picked, and that it draws, lists, copies, saves and downloads just what was worked out.
+
+| Rule | Proved | Also only tested |
 |-|-|-|
-| The stretches cover the road exactly. | They run from 0 to its length, none is empty, and every meter is in exactly one. | The distances that are listed, drawn and copied. |
-| Neighbors with identical labels are joined. | No two neighbors have the same labels, in any order and counting her line's, and a stretch has the right labels for each of its meters. | The advice on where to split her line. |
-| A stretch she couldn't see never gets a surface label. | A stretch with even one meter marked hidden has no surface, bridge or ford label, even if her line had one. Marking, moving, removing or correcting a kind, a surface or a crossing never changes what's hidden. | The hidden parts that the strip draws. |
-| The guide gives each stretch the right labels. | It gives its kind's `highway` label, and where it's visible, just the surface, bridge or ford that she reported. Every bridge, and nothing else, gets a `layer`. Just the hidden parts and the guessed crossings get a `fixme`, and it's the one for that case. No key is given twice. | How the labels are spelled, and the text that's copied. |
-| A guess isn't passed off as seen. | A stretch counts as a guess just if some of it is hidden, of unknown kind or has a guessed crossing. | That the strip and the list show it as one. |
-| Correcting one stretch leaves her other answers intact. | Marking, moving, removing and correcting each set just the questions that she changed, on just those meters. A moved or removed mark leaves its own question blank. A new length keeps every answer that's still on the road. | That the page passes on the mark, the stretch and the answers that she picked. |
-| What she's given to change is what she said. | A lane's marks match her answers and leave none out. A correction begins with the stretch's answer, or with none just if that varies. A part that's offered for marking has no answer to that question yet. | That a part is offered at all, and how all of these are drawn. |
-| Whatever is in doubt is asked about. | Each unknown kind or surface, hidden part and water crossing has its question, in the road's order. No question covers a meter that it doesn't apply to. | Their wording, and that each is asked just once. |
-| A drag always picks a part that can be marked. | The part that's worked out for a drag or a handle is on the road, and at least 1 m long. | That it's where she dragged, and that the page fills it in. |
-| Going on with no distances, or pressing Clear, never changes a mark. | Moving to the next step and clearing an answer save nothing, by Stet's experimental model of a page. What counts as nothing to mark is never a hidden part, a crossing, an opened mark or an answer with a distance. | That the buttons do only that, and that any other answer is kept, marked or reported. |
-| The downloaded pieces, laid end to end, are her line. | They run from her first point to her last, and each begins where the one before ends. They have all her points, unmoved and in order, and any other point is where two pieces meet. | Reading her file, joining its lines and measuring them. That a split is at the right place, and that the file has just these pieces. |
-| Each piece has at least two points, and its stretch's labels. | There's one piece for each stretch, in order, with that stretch's labels and two or more points. | That the labels are written as its properties, and match the page's list. They're held in a map, so no key can be there twice. |
-| Her labels are kept. | A label is kept just if every feature has it with the same value, and it passes the test for a label. Each key on a stretch has the guide's value, or else hers, and there are no others. The exception is a hidden stretch's surface, bridge and ford. | Reading the properties from her file, and which features count. The test for a label: its length, line breaks and "=". The labels' order and reasons. |
-| A label that her line had is on every piece, unchanged, or its key is named. | That holds for every property that was read, kept or not. Only keys that her line had are named. | That the page shows those keys, that it names none needlessly, and that they outlast a reload. |
-| Opening a line is like any new length. | The road gets that line, its labels and its length, and keeps its names and every answer that's still on it. | The warning, the undo, and removing the line. |
+| The stretches cover the road exactly. | They run from 0 to its length, none is empty, and every meter is in exactly one. | |
+| Neighbors with identical labels are joined. | No two neighbors have the same labels, in any order, counting those from her line. Each stretch has the right labels for every one of its meters. | The advice on where to split her line. |
+| A stretch she couldn't see never gets a surface label. | If even one meter of a stretch is marked hidden, it has no `surface`, `bridge` or `ford`, even if her line had one. That's just those three keys, so her `SURFACE` or `smoothness` would stay. Changing a kind, a surface or a crossing never changes what's hidden. | |
+| The guide gives each stretch the right labels. | It gives the `highway` for her kind. Where the road is visible, it gives just the surface, bridge or ford that she marked. It gives a `layer` only with a bridge, and always then. It gives a `fixme` to each hidden part and guessed crossing, and to nothing else. Her line's labels are added afterward, so a visible stretch can have a surface, bridge or ford that she didn't mark, even on a guessed crossing. | How the labels are spelled. |
+| A guess isn't passed off as seen. | A stretch counts as a guess if any of it is hidden, is of unknown kind or has a guessed crossing, and not otherwise. | |
+| Correcting one stretch leaves her other answers intact. | Marking, moving, removing and correcting change only the questions that she changed, and only on those meters. Where a mark is removed or moved away, its question is left blank. A new length keeps every answer that's still on the road. | |
+| What she's given to change is what she said. | The marks match her answers, and leave none out. A correction begins with the stretch's answer, unless that varies along it. A part that's offered for marking has no answer to that question yet. | That a part is offered at all. |
+| Whatever is in doubt is asked about. | Each unknown kind or surface, hidden part and water crossing has its question, in the road's order. No question covers a meter that it doesn't apply to. This goes by her answers, and ignores her line's labels. | Their wording, and that each is asked just once. |
+| A drag always picks a part that can be marked. | A drag or a handle gives a part that's on the road, and at least 1 m long. | That it's where she dragged. |
+| Going on with no distances, or pressing Clear, never changes a mark. | Moving to the next step saves nothing, and nor does clearing an answer. A hidden part, a crossing, an opened mark or an answer with a distance never counts as "nothing to mark". | That the buttons do nothing more, and that she's warned if any other answer is dropped. |
+| The downloaded pieces, laid end to end, are her line. | They run from her first point to her last, and each begins where the one before ends. They have all her points, unmoved and in order. A point is added only where two pieces meet. | Reading her file, joining its lines and measuring them. That an added point is on her line, and that each split is at the right distance. |
+| Each piece has at least two points, and its stretch's labels. | There's one piece for each stretch, in order, with that stretch's labels and two or more points. | |
+| Her labels are kept. | A label is kept if every feature has it with the same value and it's fit to be a label, and not otherwise. A stretch has the guide's labels, and hers for the other keys, and no more. A hidden stretch goes without her `surface`, `bridge` and `ford`. | Reading the properties from her file, and which features count. What's fit to be a label: its length, line breaks and "=". The labels' order and reasons. |
+| A label that her line had is on every piece, unchanged, or its key is named. | That's so for every property that was read from her file, even one that was left off. Only keys that her line had are named. | That none is missed in the reading, and that no key is named needlessly. |
+| Opening a line is like any new length. | The road gets that line, its labels and its length. It keeps its names, and every answer that's still on it stays at its distance, even if the line is a different one. | The warning, the undo, and removing the line. |
 
-Three claims in site/src/app.stet cover every control, and rest on Stet's experimental model of a page. **Start over** only ever follows a yes in a dialog, a line is opened only if it was read from a file and not refused, and only the desk writes to storage. That no other control clears a road is only tested, and so is that a refused file or place changes nothing.
+Three more rules are proved for every control, in site/src/app.stet. They rest on Stet's experimental model of a page, as does the proof that going on and clearing save nothing.
+
+- **Start over** happens only after a yes in a dialog. That no other control clears a road is only tested.
+- A line is opened only if its file was read and not refused. That a refused file changes nothing else is only tested.
+- Only desk.stet, which keeps her undo and watches for other tabs, writes to the browser's storage.
 
 **Checked as the page runs:**
 
-- A saved road is used only if its parts cover it exactly and it's from 1 m to 100 km long, and if any line that it has could be opened and is just as long. Any labels that it keeps have to be ones that could be kept, and to have a line. Otherwise she's warned, and the next change sets the damaged text aside.
+- A saved road is used only if it's from 1 m to 100 km long and its parts cover it exactly. If it has a line, that has to be one that could be opened, and as long as the road. If it has her labels, they have to be fit to be labels, and come with a line. Otherwise she's warned, and her next change sets the damaged save aside.
 - A change, an undo or a redo is saved only if the saved road is still the one that's shown. If this tab had missed another's change, it catches up, changes nothing and tells her. That can't catch two saves within a few milliseconds.
 
 All the rest is only tested: the practice coach, saving, undo, the warnings about work that isn't kept, which files are refused, pasted places, the places in the questions, how wide a mark is to press, where warnings and the word "Start" go, and what the page draws. site/src/model.tests plays whole sessions beside a plain list of meters, to check the page between the proofs. test/killed_browser.py kills Chromium, to check that her marks outlast a crash, test/largest_line.py times a line of 10,000 points and 1,000 labels, and test/covered_title.py checks that a warning hides the title. They need Python. Run `stet test --scripts`.
