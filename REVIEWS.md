@@ -46,3 +46,43 @@ All of it was on the built page in Chromium, mostly with real mouse and key even
 - **Size.** 10,000 points in 9,999 features opened in 1.2 s, and a 67 MB file in under 3 s. The list of 1,000 stretches with 30 labels each took 3.4 s.
 
 I didn't try another browser, a real phone or a screen reader.
+
+## 2027-01-08, of fc97dd7
+
+A second look at the same code, where the review above didn't go. Two more bugs. Neither loses a marked answer.
+
+### Bugs, worst first
+
+**1. On a phone, scrolling down to Mark it can change the part that she picked, and so put a surface under the trees.**
+
+- **Input.** Use a touch screen of 390 by 664, and the practice road. Under Hidden, pick Trees, and drag across 580–740 m. Mark it is below the window, so scroll down: put a finger on the handles' track, 290 pixels from the left and on neither handle, and swipe straight up. Press Mark it. Then mark Unpaved on 260–800 m.
+- **Right answer.** Trees is on 580–740 m, and that part has no surface. She only scrolled, and a swipe that begins on the picture just above does leave her distances alone.
+- **What it did.** The page scrolled, and Starts at became 651. It marked Trees on 651–740 m with no warning, so 580–651 m got `surface=unpaved` and no `fixme`. The new number does show, if she reads it again. The band that does this is about 44 pixels tall and as wide as the strip, and it's in the middle of her first screen. It also changes a part that's offered: under Kind, the same swipe turned 0–800 m into 0–612 m, and Mark it and go on marked just that. It happens on My road too. This was in Chromium's touch emulation.
+
+**2. An Arabic landmark at the end splits the road's length from its unit.** This is only how it looks.
+
+- **Input.** On My road, open line A, and give "السوق" as the Landmark at the end.
+- **Right answer.** The strip's end shows the landmark and then "800 m", as it does for "the farm".
+- **What it did.** From left to right it shows "800", the landmark, and "m". If the landmark ends in a number, as "طاحونة رقم 3" does, the two numbers come together as "800 3".
+
+### For the owner to decide
+
+I saw each of these too.
+
+1. **Should "Can’t tell" take off a surface that her line had?** Mark Unpaved on all of line A, download it, and open the download. Then mark Can’t tell on 0–400 m. That part keeps `surface=unpaved`, as "It was on your line.", and no key is named, though the choice says "No label is better than a wrong one." It follows the ticket, but she can't take back her own earlier answer without giving up her line.
+2. **Should the coach approve of a surface on all of the hidden part?** The review above found 40 m, but it can be all 160. Skip Hidden, and mark Paved on 0–260 m and 580–740 m, and Unpaved on the rest. Under Surface it says "That’s how an experienced mapper would see it." README.md does say that it checks each question by itself.
+3. **Does it need to work in high contrast?** With forced colors, the answer that she has picked looks just like the others, and so do seen and guessed stretches on the strip.
+4. **Does it need to run from a folder?** site/dist works only at the top of a site. Served at /dist/, it shows only "This page did not load fully." Opened as a file, it asks to be put on a web server. README.md says "with no server", and mentions neither.
+5. **May a thin stretch at an end of the road be out of reach?** README.md excuses only one that's between two other thin ones. On a road of 20,000 m with a Bridge on 10–30 m and a Street on 0–100 m, stretch 1 is 4 pixels wide at 1,280, and another bar covers its middle. It's still in the list.
+
+### What I tried
+
+All of it was on the built page in Chromium, mostly with real mouse, key and touch events. Nothing else went wrong.
+
+- **What the first model left out.** Twenty-four random winding lines, from GeoJSON and GPX, with nine marks, a reload and a correction each, beside a separate model in Python. I compared 216 pasted places, the questions and their places as shown and copied, and the answers that a correction begins with. Its preview, Copy all stretches and the advice on splitting matched the list. The download kept her points to the last digit, and "Start" never touched the line.
+- **Picking.** Drags backward, off each end, in a lane and stopped by Escape. The handles by mouse and keys, and into each other. Stray text before a drag, a paste or Cancel. Double clicks and double taps on the buttons that go on.
+- **Undo.** Its keys from a button, a field, a dialog and nowhere. 130 steps back, three quick presses, and after a second tab opened or changed the other road.
+- **Her browser.** German, French and Egyptian Arabic number settings, blocked storage, a refused clipboard, Back to an unmarked answer, and a kill just after Start over or Undo. Dark mode, and a window 320 wide.
+- **The rest.** The coach's Show me to the end of each question. GPX with a DOCTYPE, or with points in a comment or an extension. KML, OSM, a Polygon, and coordinates in meters.
+
+I didn't try another browser, a real phone or a screen reader either.
