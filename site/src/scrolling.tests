@@ -1,0 +1,58 @@
+// Scrolling with a finger never changes the part that she picked.
+import test_tabs { BrowserTab, css, open_blank_tab }
+import ./steps { fill_in, span }
+
+with test_tabs
+
+fn open_phone() -> BrowserTab {
+  tab = open_blank_tab()
+  tab.add_touch_screen()
+  tab.resize(390, 664)
+  tab.visit("/")
+  tab
+}
+
+fn pick_trees() -> BrowserTab {
+  tab = open_phone()
+  tab.click("2. Hidden")
+  fill_in(tab, "Trees", 580, 740)
+  tab
+}
+
+fn track() -> Text { css(".handles") }
+
+// How far a handle's middle is from the window's left. It's 8 pixels outside its distance.
+fn handles_at(tab: BrowserTab, from: Int, to: Int) -> (F64, F64) {
+  road = tab.bounding_box(css(".scene"))
+  (road.x + road.width * F64(from) / 800.0 - 8.0, road.x + road.width * F64(to) / 800.0 + 8.0)
+}
+
+// With the page at its top, a finger lands on the target, `x` pixels from the window's left, and
+// slides right and up. This gives whether the page scrolled.
+fn swipe(tab: BrowserTab, target: Str, x: F64, right: F64, up: F64) -> Bool {
+  tab.scroll_by(css("#step-heading"), 0.0, -1000.0)
+  box = tab.bounding_box(target)
+  tab.finger_down(target, x - box.x, box.height / 2.0)
+  tab.finger_move(target, x - box.x + right, box.height / 2.0 - up)
+  tab.finger_up()
+  tab.bounding_box(target).y < box.y
+}
+
+test "a swipe up from the track or a handle leaves her trees where they were" {
+  set_time_limit(120s)
+  tab = pick_trees()
+  (start, stop) = handles_at(tab, 580, 740)
+  for x in [290.0, 60.0, start, stop] {
+    expect swipe(tab, track(), x, 0.0, 150.0)
+    expect span(tab) == "580 to 740"
+  }
+
+  expect not swipe(tab, track(), start, -80.0, 0.0)
+  expect tab.value("Starts at").to_int() is some(from) and 390 <= from <= 400
+  expect tab.value("Stops at") == "740"
+  tab.click("Clear")
+  tab.click("1. Kind")
+  expect span(tab) == "0 to 800"
+  expect swipe(tab, track(), 290.0, 0.0, 150.0)
+  expect span(tab) == "0 to 800"
+}
