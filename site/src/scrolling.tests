@@ -1,4 +1,5 @@
 // Scrolling with a finger never changes the part that she picked.
+import random
 import test_tabs { BrowserTab, css, open_blank_tab }
 import ./steps { fill_in, span }
 
@@ -55,4 +56,56 @@ test "a swipe up from the track or a handle leaves her trees where they were" {
   expect span(tab) == "0 to 800"
   expect swipe(tab, track(), 290.0, 0.0, 150.0)
   expect span(tab) == "0 to 800"
+}
+
+type Entry = blank | offered | picked | stray_text | opened_mark
+
+fn begin(entry: Entry) -> BrowserTab {
+  tab = open_phone()
+  tab.click(if entry == :offered { "1. Kind" } else { "2. Hidden" })
+  if entry is :picked | :stray_text | :opened_mark { fill_in(tab, "Trees", 580, 740) }
+  if entry == :stray_text { tab.type("Starts at", "580.5") }
+  if entry == :opened_mark {
+    tab.click("Mark it")
+    tab.click("Trees, 580–740 m")
+  }
+
+  tab
+}
+
+// Her distances, wherever they show, and the buttons that depend on them.
+fn picked(tab: BrowserTab) -> List<Text> {
+  ["Starts at", "Stops at", "Start handle", "Stop handle"].map(field => tab.value(field))
+    + tab.texts(css(".selection, .where button"))
+}
+
+test "no swipe that scrolls changes what she has filled in, wherever on the strip it begins" {
+  set_time_limit(120s)
+  tab = begin(each(Entry.all))
+  before = picked(tab)
+  var rng = random.new(before.join("").size)
+  for target in [css(".scene"), track(), css(".ruler"), css(".lane.asked"), css(".lane.outcome")] {
+    // The last two are as far from upright as a swipe can be, and still scroll.
+    for right in [0.0, F64(rng.below(160) - 80), -80.0, 80.0] {
+      expect swipe(tab, target, F64(95 + rng.below(200)), right, 80.0)
+      expect picked(tab) == before
+    }
+  }
+
+  // The handles still work afterward, without a finger.
+  tab.type("Stop handle", "790")
+  expect tab.value("Stops at") == "790"
+}
+
+test "nor does a finger that lands on the strip while the page is scrolling" {
+  set_time_limit(120s)
+  tab = pick_trees()
+  before = picked(tab)
+  tab.scroll_by(css("#step-heading"), 0.0, -1000.0)
+  tab.finger_down(css(".legend"), 200.0, 5.0)
+  tab.finger_move(css(".legend"), 200.0, -45.0)
+  tab.finger_down(each(css(".scene"), track(), css(".lane.asked")), 90.0, 10.0, finger: 2)
+  tab.finger_up(finger: 2)
+  tab.finger_up()
+  expect picked(tab) == before
 }
