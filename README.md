@@ -31,6 +31,7 @@ The page's own labeling guide is the project's sample guide. It's in OpenStreetM
 - **In plain view** or **No water**, with both distances blank and no mark opened, leaves nothing to mark. She can go on, use a tab or reload with no warning, and her earlier marks stay. Any text in either distance, even if it isn't a number, makes it an answer like the others. **Mark it** always needs distances.
 - **Clear** shows while a new answer is partly filled in. It unpicks the answer and puts back the distances that were offered, with no warning. An opened mark has **Cancel** instead.
 - A drag lands on round numbers, or on an earlier edge that's close. If both its ends would land on the same distance, it gives the nearest whole meters instead, and at least 1 m. A handle stops a meter short of the other one. A click picks nothing.
+- Scrolling never changes the part that she picked, wherever her finger begins. A finger moves a handle by sliding sideways, or by a tap on its track while the page is still. A touch that's interrupted is taken back.
 - A mark or a stretch that's too thin to press is widened on the strip to at least 12 pixels, about its middle. It takes the room from blank road, or from a neighbor that has more than it needs. It never moves off its own place, so one that's between two other thin ones may stay thin.
 - A double click on **Mark it** counts as one press.
 - In a window that's at least 768 pixels wide, warnings and other messages show in place of the title, away from the question. All of the title is hidden until they've gone. Stet's own notices, such as for a save that fails, go to the right of it. In a narrower one they're at the foot.
@@ -93,7 +94,7 @@ Three more rules are proved for every control, in site/src/app.stet. They rest o
 - A saved road is used only if it's from 1 m to 100 km long and its parts cover it exactly. If it has a line, that has to be one that could be opened, and as long as the road. If it has her labels, they have to be fit to be labels, and come with a line. Otherwise she's warned, and her next change sets the damaged save aside.
 - A change, an undo or a redo is saved only if the saved road is still the one that's shown. If this tab had missed another's change, it catches up, changes nothing and tells her. That can't catch two saves within a few milliseconds.
 
-All the rest is only tested: the practice coach, saving, undo, the warnings about work that isn't kept, which files are refused, pasted places, the places in the questions, how wide a mark is to press, where warnings and the word "Start" go, and what the page draws. site/src/model.tests plays whole sessions beside a plain list of meters, to check the page between the proofs. test/killed_browser.py kills Chromium, to check that her marks outlast a crash, test/largest_line.py times a line of 10,000 points and 1,000 labels, and test/covered_title.py checks that a warning hides the title. They need Python. Run `stet test --scripts`.
+All the rest is only tested: the practice coach, saving, undo, the warnings about work that isn't kept, which files are refused, pasted places, the places in the questions, that scrolling leaves her distances alone, how wide a mark is to press, where warnings and the word "Start" go, and what the page draws. site/src/model.tests plays whole sessions beside a plain list of meters, to check the page between the proofs. test/killed_browser.py kills Chromium, to check that her marks outlast a crash, test/largest_line.py times a line of 10,000 points and 1,000 labels, test/covered_title.py checks that a warning hides the title, and test/gliding_page.py stops a scroll with a finger on the handles. They need Python. Run `stet test --scripts`.
 
 ## The code
 

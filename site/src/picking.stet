@@ -1,4 +1,5 @@
 // Two ways to say where something starts and stops without typing: a drag, and a pair of handles.
+import browser
 import widgets/range_slider { Range }
 import ./desk
 import ./interview
@@ -8,7 +9,22 @@ import ./rules/ruler
 // A press that moves fewer pixels than this is a click, and picks nothing.
 const least_drag = 4.0
 
-data Drag { pointer: Int, first_x: F64, before: Draft, has_moved: Bool = false }
+data Drag { pointer: Int, first_x: F64, first_y: F64, before: Draft, has_moved: Bool = false }
+
+fn begin_drag(event: PointerEvent) -> Drag {
+  Drag { pointer: event.id, first_x: event.x, first_y: event.y, before: interview.entry }
+}
+
+// A finger that has gone no further across than up or down may be about to scroll.
+fn Drag.is_moved_by(self, event: PointerEvent) -> Bool {
+  (across, down) = ((event.x - @first_x).abs(), (event.y - @first_y).abs())
+  event.id == @pointer
+    and (@has_moved or (across >= least_drag and (across > down or not event.touch)))
+}
+
+fn Drag.take_back(self) {
+  if interview.entry != @before { interview.set_span(@before.from, @before.to) }
+}
 
 // Covers its parent, whose width stands for the whole road.
 pub view DragArea() {
@@ -16,13 +32,12 @@ pub view DragArea() {
 
   fn begin(event: PointerEvent) {
     if event.button != 0 or (@drag is some(held) and held.pointer != event.id) { return }
-    @drag = Drag { pointer: event.id, first_x: event.x, before: interview.entry }
+    @drag = begin_drag(event)
   }
 
   fn follow(event: PointerEvent) {
     held = @drag else return
-    if held.pointer != event.id { return }
-    if not held.has_moved and (event.x - held.first_x).abs() < least_drag { return }
+    if not held.is_moved_by(event) { return }
 
     @drag = Drag { ..held, has_moved: true }
     span = ruler.dragged_span(held.first_x / event.width, event.x / event.width, desk.current)
@@ -31,7 +46,7 @@ pub view DragArea() {
 
   fn cancel() {
     held = @drag else return
-    interview.set_span(held.before.from, held.before.to)
+    held.take_back()
     @drag = none
   }
 
@@ -51,14 +66,24 @@ pub view DragArea() {
   ></div>
 }
 
+// The browser moves a handle as soon as a finger lands, and may go on as the page scrolls. So that
+// counts only once the finger slides sideways, or is lifted where it landed.
+type Finger = lifted | resting | sliding | scrolling
+
 pub view Handles() {
   var range = Range { low: 0, high: desk.length }
+  var finger = Finger.lifted
+  var drag: Drag? = none
+
+  live entered = {
+    low = (interview.entry.from else 0).clamp(0, desk.length)
+    Range { low, high: (interview.entry.to else desk.length).clamp(low, desk.length) }
+  }
 
   task follow_draft {
     restart on interview.entry, desk.length
 
-    low = (interview.entry.from else 0).clamp(0, desk.length)
-    @range = Range { low, high: (interview.entry.to else desk.length).clamp(low, desk.length) }
+    @range = @entered
   }
 
   fn use_range() {
@@ -68,6 +93,43 @@ pub view Handles() {
     interview.set_span(span.from, span.to)
   }
 
+  fn follow_input() {
+    match @finger {
+      :lifted | :sliding => use_range()
+      :resting => {}
+      :scrolling => @range = @entered
+    }
+  }
+
+  // A touch isn't cancelable if it stops a page that's still gliding from a swipe.
+  fn land(touch: EventHandle) {
+    @finger = if browser.event_of(touch)?.cancelable == false { :scrolling } else { :resting }
+  }
+
+  // On a busy phone, the glide may not have begun when the finger lands.
+  task notice_scrolling {
+    run while @finger == :resting
+
+    await Window.wait_for(["scroll"])
+    @finger = :scrolling
+    @range = @entered
+  }
+
+  fn follow_pointer(event: PointerEvent) {
+    if @finger != :lifted and @drag is some(held) and held.is_moved_by(event) { @finger = :sliding }
+  }
+
+  fn lift() {
+    @finger = :lifted
+    @range = @entered
+  }
+
+  fn cancel() {
+    if @drag is some(held) { held.take_back() }
+    if @finger != :lifted { @finger = :scrolling }
+    @range = @entered
+  }
+
   <range_slider.Slider
     class="handles"
     aria-label="Where it starts and stops"
@@ -75,6 +137,13 @@ pub view Handles() {
     high_label="Stop handle"
     max={desk.length}
     value={edit @range}
-    on.input={use_range()}
+    on.input={follow_input()}
+    on.touchstart={land(event.handle)}
+    on.touchend={lift()}
+    on.touchcancel={lift()}
+    on.pointerdown={@drag = begin_drag(event)}
+    on.pointermove={follow_pointer(event)}
+    on.pointerup={if @range != @entered { use_range() }}
+    on.pointercancel={cancel()}
   />
 }

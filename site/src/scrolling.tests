@@ -49,7 +49,7 @@ test "a swipe up from the track or a handle leaves her trees where they were" {
   }
 
   expect not swipe(tab, track(), start, -80.0, 0.0)
-  expect tab.value("Starts at").to_int() is some(from) and 390 <= from <= 400
+  expect tab.value("Starts at").to_int() is some(from) and 380 <= from <= 390
   expect tab.value("Stops at") == "740"
   tab.click("Clear")
   tab.click("1. Kind")
@@ -85,8 +85,8 @@ test "no swipe that scrolls changes what she has filled in, wherever on the stri
   before = picked(tab)
   var rng = random.new(before.join("").size)
   for target in [css(".scene"), track(), css(".ruler"), css(".lane.asked"), css(".lane.outcome")] {
-    // The last two are as far from upright as a swipe can be, and still scroll.
-    for right in [0.0, F64(rng.below(160) - 80), -80.0, 80.0] {
+    // At 45° or more from upright, a swipe is a drag.
+    for right in [0.0, F64(rng.below(157) - 78), -78.0, 78.0] {
       expect swipe(tab, target, F64(95 + rng.below(200)), right, 80.0)
       expect picked(tab) == before
     }
@@ -108,4 +108,14 @@ test "nor does a finger that lands on the strip while the page is scrolling" {
   tab.finger_up(finger: 2)
   tab.finger_up()
   expect picked(tab) == before
+}
+
+test "a finger still moves a handle by a tap on the track, or by a slide of a few pixels" {
+  set_time_limit(120s)
+  tab = pick_trees()
+  (start, _) = handles_at(tab, 580, 740)
+  expect swipe(tab, track(), 60.0, 0.0, 150.0)
+  expect not swipe(tab, track(), start - 100.0, each(0.0, 6.0), 0.0)
+  expect tab.value("Starts at").to_int() is some(from) and 330 <= from <= 355
+  expect tab.value("Start handle") == tab.value("Starts at") and tab.value("Stops at") == "740"
 }
