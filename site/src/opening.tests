@@ -1,9 +1,9 @@
 // Opening her line, and taking it away again.
-import test_tabs { BrowserTab, css }
-import ./rules/helpers { line_string }
+import test_tabs { BrowserTab, css, wait }
+import ./rules/helpers { feature_of, line_string }
 import ./steps {
   downloaded, lane, line_a_points, mark, messages, open_at, open_file, open_line_a,
-  open_line_a_answered, stretches,
+  open_line_a_answered, open_own_road, stretches,
 }
 
 with test_tabs
@@ -142,4 +142,48 @@ test "a tab that missed another's change doesn't open a line over it" {
   open_file(tab, short_track)
   expect length(tab) == "800 m" and tab.value("Name") == "Mill Lane"
   expect tab.has_text(css(".toast"), "Another tab had changed this road")
+}
+
+const line_a_reversed = "[[30.0645,-1.9473],[30.0645,-1.95],[30.06,-1.95]]"
+
+const check_answers =
+  "Your answers are still at their old distances. Check them against this line. ×"
+
+test "she's told to check her answers when they land on another line" {
+  tab = open_line_a()
+  expect messages(tab).is_empty()
+  tab.click("2. Hidden")
+  mark(tab, "Trees", 0, 100)
+  tab.click("3. Surface")
+  mark(tab, "Paved", 0, 800)
+  tab.click("The road")
+  open_file(tab, feature_of(`{"name": "Mill Lane"}`, line_string(line_a_points)))
+  expect messages(tab).is_empty()
+  before = downloaded(tab)
+  expect before[0].starts_with("[[30.06,-1.95],") and before[0].contains("Mill Lane")
+
+  tab.click("The road")
+  open_file(tab, line_string(line_a_reversed))
+  expect messages(tab) == [check_answers]
+  expect lane(tab, "sight") == ["Trees 0–100 m"] and lane(tab, "surface") == ["Paved 0–800 m"]
+  tab.click("Undo")
+  expect downloaded(tab) == before
+
+  wait(11s)
+  tab.click("The road")
+  open_file(tab, line_string("[[30.06,-1.95],[30.0645,-1.95]]"))
+  expect messages(tab)
+    == ["Your answers past 500 m were dropped. Undo brings them back. ×", check_answers]
+}
+
+test "so she is if she answered with no line open, but not if the file is refused" {
+  tab = open_own_road(800)
+  tab.click("1. Kind")
+  mark(tab, "Track", 0, 300)
+  tab.click("The road")
+  open_file(tab, line_string(line_a_points))
+  expect messages(tab) == [check_answers]
+  wait(11s)
+  open_file(tab, "hello")
+  expect messages(tab) == ["traced wasn’t opened. It can’t be read as GeoJSON or GPX. ×"]
 }
