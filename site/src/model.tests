@@ -3,7 +3,7 @@
 // shows what they give. The model is written from README.md, and shares no code with the page.
 import json
 import random { Rng }
-import test_tabs { BrowserTab, css }
+import test_tabs { BrowserTab, css, wait }
 import ./rules/helpers { feature_of, line_string }
 import ./steps { downloaded, fill_in, lane, mark, named_keys, open_at, open_file, stretches }
 
@@ -193,6 +193,10 @@ fn make(change: Change, tab: BrowserTab, edit road: List<Meter>, edit line: Line
     :resize | :open_line => {
       length = 6 + rng.below(10)
 
+      // Her lines have the same points just if they have the same length.
+      is_another_line = if line is none { change == :open_line } else { length != road.size }
+      wait(11s)  // Earlier warnings go.
+
       // While a line is open, only another line can change the length.
       if line is not none or change == :open_line {
         opened = any_line(edit rng)
@@ -205,6 +209,8 @@ fn make(change: Change, tab: BrowserTab, edit road: List<Meter>, edit line: Line
       }
 
       road = List.filled_by(length, at => road.get(at) else blank_meter())
+      expect tab.has_text(css("main"), "Check them against this line")
+        == (is_another_line and road.any(meter => meter != blank_meter()))
     }
     :remove_line => if line is not none {
       tab.click("The road")

@@ -1,6 +1,6 @@
 // Opening her line, and taking it away again.
 import test_tabs { BrowserTab, css, wait }
-import ./rules/helpers { feature_of, line_string }
+import ./rules/helpers { feature_of, features_of, line_string }
 import ./steps {
   downloaded, lane, line_a_points, mark, messages, open_at, open_file, open_line_a,
   open_line_a_answered, open_own_road, stretches,
@@ -186,4 +186,60 @@ test "so she is if she answered with no line open, but not if the file is refuse
   wait(11s)
   open_file(tab, "hello")
   expect messages(tab) == ["traced wasn’t opened. It can’t be read as GeoJSON or GPX. ×"]
+}
+
+// Files that have the same `shape` have the same points in the same order. The first three are line
+// A, and the next three have its length.
+table Traced | shape: Int | length: Int {
+  plain      | 0          | 800
+  in_parts   | 0          | 800
+  as_gpx     | 0          | 800
+  reversed   | 1          | 800
+  other_bend | 2          | 800
+  one_more   | 3          | 800
+  shorter    | 4          | 500
+  longer     | 5          | 1100
+}
+
+fn Traced.file(self) -> Text {
+  match self {
+    :plain => line_string(line_a_points)
+    :in_parts => features_of([
+      feature_of(`{"ref": 1}`, line_string("[[30.060,-1.950],[30.0645,-1.95]]")),
+      feature_of(`{"ref": 1}`, line_string("[[30.0645,-1.95,9],[30.0645,-1.9473,9]]")),
+    ])
+    :as_gpx => `<gpx><rte><rtept lon="30.06" lat="-1.95"/><rtept lon="30.0645" lat="-1.95"/>`
+      + `<rtept lon="30.0645" lat="-1.9473"/></rte></gpx>`
+    :reversed => line_string(line_a_reversed)
+    :other_bend => line_string("[[30.06,-1.95],[30.06,-1.9473],[30.0645,-1.9473]]")
+    :one_more => line_string("[[30.06,-1.95],[30.062,-1.95],[30.0645,-1.95],[30.0645,-1.9473]]")
+    :shorter => line_string("[[30.06,-1.95],[30.0645,-1.95]]")
+    :longer => line_string("[[30.06,-1.95],[30.0645,-1.95],[30.0645,-1.9473],[30.0645,-1.9446]]")
+  }
+}
+
+test "no mark moves onto other points without a warning, and there's no warning otherwise" {
+  set_time_limit(120s)
+  tab = open_line_a()
+  (step, choice, from) = each(
+    ("1. Kind", "Track", 0),
+    ("2. Hidden", "Trees", 499),
+    ("3. Surface", "Paved", 500),
+    ("4. Water", "Culvert", 700),
+    ("3. Surface", "Can’t tell", 0),
+  )
+  tab.click(step)
+  mark(tab, choice, from, 800)
+  tab.click("The road")
+  has_line_open = each(true, false)
+  if not has_line_open { tab.click("Remove my line") }
+  for next in Traced.all {
+    saved = tab.stored(:unsent, "own-road")
+    open_file(tab, next.file())
+    expect tab.value("Length in meters") == "{next.length}"
+    has_mark = choice != "Can’t tell" and from < next.length
+    expect messages(tab).has(check_answers) == (has_mark and (not has_line_open or next.shape != 0))
+    if tab.stored(:unsent, "own-road") != saved { tab.click("Undo") }
+    wait(11s)
+  }
 }
