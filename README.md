@@ -43,6 +43,7 @@ The page's own labeling guide is the project's sample guide. It's in OpenStreetM
 - **What's read.** GeoJSON's LineStrings and MultiLineStrings, bare or in features, and GPX's track segments and routes, in the file's order. Lines that each begin exactly where the one before ends are one line, with the shared point once. Their features' properties are her labels, as below. All else is ignored, including heights, a line with no points and a GeometryCollection. The file's contents decide its format, and not its name.
 - **What's refused.** A file that's unreadable, or has no line, separate lines, an impossible coordinate, over 10,000 points once it's joined, a step across the 180th meridian, or a length that isn't 1 m to 100 km. She's told which, and nothing changes. A step crosses that meridian if its longitudes are over 180° apart.
 - **Its length** is great-circle, on a sphere of radius 6,371,000 m, to the nearest meter. It's the road's length, and can't be typed over. Her answers are treated as with any new length.
+- **Her answers stay at their distances.** If she still has a mark after opening a line, she's warned to check her answers against it, unless the line that was open had the same points in the same order. That's besides any warning that some were dropped.
 - **It's saved with the road.** Opening a line, which replaces any that's open, is one step to undo. So is **Remove my line**, which keeps her answers and length. **Start over** clears it.
 - **Its shape** is drawn beside the strip, or under it in a narrow window, with north up. The word "Start" goes beside its start, and clear of the line where there's room.
 - **A pasted place** is "latitude, longitude". It gives the distance of the nearest spot on the line, to the nearest meter, and the earliest on a tie. One that's over 50 m from the line is refused. A number such as "1,200" is still a distance, and a place that's typed isn't read.
@@ -81,7 +82,7 @@ The proofs are about what's worked out from her marked answers and her line. For
 | Each piece has at least two points, and its stretch's labels. | There's one piece for each stretch, in order, with that stretch's labels and two or more points. | |
 | Her labels are kept. | A label is kept if every feature has it with the same value and it's fit to be a label, and not otherwise. A stretch has the guide's labels, and hers for the other keys, and no more. A hidden stretch goes without her `surface`, `bridge` and `ford`. | Reading the properties from her file, and which features count. What's fit to be a label: its length, line breaks and "=". The labels' order and reasons. |
 | A label that her line had is on every piece, unchanged, or its key is named. | That's so for every property that was read from her file, even one that was left off. Only keys that her line had are named. | That none is missed in the reading, and that no key is named needlessly. |
-| Opening a line is like any new length. | The road gets that line, its labels and its length. It keeps its names, and every answer that's still on it stays at its distance, even if the line is a different one. | The warning, the undo, and removing the line. |
+| Opening a line is like any new length. | The road gets that line, its labels and its length. It keeps its names, and every answer that's still on it stays at its distance, even if the line is a different one. | The warnings that her answers were dropped or need checking, the undo, and removing the line. |
 
 Three more rules are proved for every control, in site/src/app.stet. They rest on Stet's experimental model of a page, as does the proof that going on and clearing save nothing.
 

@@ -8,6 +8,9 @@ import ./steps {
 
 with test_tabs
 
+const check_answers =
+  "Your answers are still at their old distances. Check them against this line. ×"
+
 fn length(tab: BrowserTab) -> Text { tab.texts(css(".ends b"))[1] }
 
 fn has_line(tab: BrowserTab) -> Bool {
@@ -87,7 +90,8 @@ test "a shorter line says what it dropped, and one Undo brings that back" {
   tab.click("The road")
   open_file(tab, short_track)
   expect length(tab) == "556 m" and lane(tab, "water").is_empty()
-  expect messages(tab) == ["Your answers past 556 m were dropped. Undo brings them back. ×"]
+  expect messages(tab)
+    == [check_answers, "Your answers past 556 m were dropped. Undo brings them back. ×"]
   expect downloaded(tab) == [`[[10,60],[10.01,60]] {"highway":"path"}`]
   tab.click("Undo")
   expect length(tab) == "1,000 m" and lane(tab, "water") == ["Ford 900–910 m"] and not has_line(tab)
@@ -136,18 +140,17 @@ test "a line that another tab opens shows here, and can't be undone from here" {
 }
 
 test "a tab that missed another's change doesn't open a line over it" {
-  tab = open_line_a()
+  tab = open_line_a_answered()
+  tab.click("The road")
   renamed = (tab.stored(:unsent, "own-road") else "").replace(`"name":""`, `"name":"Mill Lane"`)
   tab.store(:unsent, "own-road", renamed, is_heard: false)
   open_file(tab, short_track)
   expect length(tab) == "800 m" and tab.value("Name") == "Mill Lane"
   expect tab.has_text(css(".toast"), "Another tab had changed this road")
+  expect not messages(tab).has(check_answers)
 }
 
 const line_a_reversed = "[[30.0645,-1.9473],[30.0645,-1.95],[30.06,-1.95]]"
-
-const check_answers =
-  "Your answers are still at their old distances. Check them against this line. ×"
 
 test "she's told to check her answers when they land on another line" {
   tab = open_line_a()
@@ -173,7 +176,7 @@ test "she's told to check her answers when they land on another line" {
   tab.click("The road")
   open_file(tab, line_string("[[30.06,-1.95],[30.0645,-1.95]]"))
   expect messages(tab)
-    == ["Your answers past 500 m were dropped. Undo brings them back. ×", check_answers]
+    == [check_answers, "Your answers past 500 m were dropped. Undo brings them back. ×"]
 }
 
 test "so she is if she answered with no line open, but not if the file is refused" {
@@ -198,7 +201,7 @@ table Traced | shape: Int | length: Int {
   other_bend | 2          | 800
   one_more   | 3          | 800
   shorter    | 4          | 500
-  longer     | 5          | 1100
+  longer     | 5          | 1101
 }
 
 fn Traced.file(self) -> Text {

@@ -45,11 +45,15 @@ view Introduction() {
 }
 
 // Makes a change that gives the road this length, and tells her if that costs her any answers.
-fn change_length(length: Length, make_change: fn(edit Road)) {
+// Returns false if the change wasn't made.
+fn change_length(length: Length, make_change: fn(edit Road)) -> ignorable Bool {
   loses_answers = desk.current.survey.has_answers_past(length)
-  if desk.change(make_change) and loses_answers {
+  if not desk.change(make_change) { return false }
+  if loses_answers {
     warn("Your answers past {meters(length)} were dropped. Undo brings them back.")
   }
+
+  true
 }
 
 fn open_line(name: Str, contents: [u8]) {
@@ -57,7 +61,11 @@ fn open_line(name: Str, contents: [u8]) {
     return warn("{name} wasn’t opened. {refusal.reason}")
   }
 
-  change_length(opened.line.length, it => it = it.with_line(opened))
+  is_same_line = desk.current.line is some(traced) and traced.points == opened.line.points
+  if not change_length(opened.line.length, it => it = it.with_line(opened)) { return }
+  if not is_same_line and desk.current.survey.has_answers_past(0) {
+    warn("Your answers are still at their old distances. Check them against this line.")
+  }
 }
 
 action open_file(file: File) {
