@@ -202,3 +202,56 @@ test "a line that was saved before labels were kept still opens, with none" {
   tab.reload()
   expect downloaded(tab) == [line_a_points + ` {"highway":"track"}`] and named_keys(tab).is_empty()
 }
+
+// Each stretch's labels, which have to be the same in the list, the copied text and the download.
+fn labeled(tab: BrowserTab) -> List<Text> {
+  shown = listed(tab)
+  pieces = downloaded(tab)
+  expect pieces.size == shown.size
+  for i, piece in pieces {
+    labels = tab.texts(css("#stretch-{i + 1} code"))
+    tab.click("Copy stretch {i + 1}")
+    expect tab.copied() == labels.join("\n")
+    expect piece.ends_with(` {"` + labels.join(`","`).replace("=", `":"`) + `"}`)
+  }
+
+  shown
+}
+
+test "her bridge and its layer are left off a ford, a guess, a culvert and a hidden part" {
+  tab = open_labeled(`{"bridge": "yes", "layer": "1"}`)
+  tab.click("2. Hidden")
+  mark(tab, "Trees", 400, 500)
+  tab.click("4. Water")
+  mark(tab, "Ford", 100, 120)
+  mark(tab, "Guess", 200, 220)
+  mark(tab, "Bridge", 300, 320)
+  mark(tab, "Culvert", 600, 610)
+  expect labeled(tab) == [
+    "0–100 m highway=road bridge=yes layer=1",
+    "100–120 m highway=road ford=yes",
+    "120–200 m highway=road bridge=yes layer=1",
+    "200–220 m highway=road fixme=water crossing, type unknown",
+    "220–400 m highway=road bridge=yes layer=1",
+    "400–500 m highway=road fixme=not visible, line is a guess",
+    "500–600 m highway=road bridge=yes layer=1",
+    "600–610 m highway=road",
+    "610–800 m highway=road bridge=yes layer=1",
+  ]
+  expect named_keys(tab) == ["bridge", "layer"]
+}
+
+test "her ford is left off a bridge and a guess, but a layer that has no bridge stays" {
+  tab = open_labeled(`{"ford": "yes", "layer": "-1"}`)
+  tab.click("4. Water")
+  mark(tab, "Bridge", 100, 120)
+  mark(tab, "Guess", 200, 220)
+  expect labeled(tab) == [
+    "0–100 m highway=road ford=yes layer=-1",
+    "100–120 m highway=road bridge=yes layer=1",
+    "120–200 m highway=road ford=yes layer=-1",
+    "200–220 m highway=road fixme=water crossing, type unknown layer=-1",
+    "220–800 m highway=road ford=yes layer=-1",
+  ]
+  expect named_keys(tab) == ["ford", "layer"]
+}
