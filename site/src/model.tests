@@ -75,7 +75,12 @@ fn guides(meter: Meter) -> List<Text> { labels(meter).lines().map(label => Text(
 
 fn with_hers(meter: Meter, line: Line) -> List<Text> {
   var taken = guides(meter).map(key_of)
-  if meter[1] != "In plain view" { taken.extend(["surface", "bridge", "ford"]) }
+  if meter[1] != "In plain view" { taken.push("surface") }
+  if meter[1] != "In plain view" or meter[3] != "No water" {
+    taken.extend(["bridge", "ford"])
+    if line.map(key_of).has("bridge") { taken.push("layer") }
+  }
+
   guides(meter) + line.filter(label => not taken.has(key_of(label)))
 }
 

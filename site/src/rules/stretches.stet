@@ -1,6 +1,7 @@
 // Splits the road wherever its labels change, and finds which of her line's labels that alters.
+import ./answers { Seen }
 import ./her_labels { HerLabels, Property }
-import ./labeling { Changes, Labeling, changes_at, gives }
+import ./labeling { Changes, Labeling, Labels, changes_at, gives }
 import ./runs { Run }
 import ./survey { Survey }
 
@@ -37,6 +38,13 @@ pub fn of(survey: Survey, hers: HerLabels) -> List<Stretch> {
       if key == "surface" or key == "bridge" or key == "ford" {
         every meter in stretch.from..stretch.to { survey.seen.at(meter)?.sight == some(:clear) }
       }
+    }
+  }
+
+  // Where she marked a crossing, nobody is told of a bridge or a ford unless she saw just that.
+  claim every stretch in result {
+    every meter in stretch.from..stretch.to {
+      survey.seen.at(meter) is some(seen) and is_true_to_crossing(seen, stretch.value.labels)
     }
   }
 
@@ -89,6 +97,12 @@ pub fn of(survey: Survey, hers: HerLabels) -> List<Stretch> {
   }
 
   found
+}
+
+spec fn is_true_to_crossing(seen: Seen, labels: Labels) -> Bool {
+  seen.water == :dry
+    or (labels.has("bridge") == (seen.sight == :clear and seen.water == :bridge)
+      and labels.has("ford") == (seen.sight == :clear and seen.water == :ford))
 }
 
 spec fn is_right(stretch: Stretch, survey: Survey, hers: HerLabels) -> Bool {
