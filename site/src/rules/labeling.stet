@@ -18,19 +18,43 @@ pub fn Labeling.texts(self) -> List<Text> { @labels.map((key, value) => "{key}={
 // A key has the guide's value. Failing that it has hers, if it may go there.
 spec fn value_at(seen: Seen, hers: HerLabels, key: Text) -> Text? {
   if guide.labels(seen).last_where(label => label.key == key) is some(label) { return label.value }
-  if seen.sight != :clear and (key == "surface" or key == "bridge" or key == "ford") { return none }
-  hers.kept.get(key)
+  if is_left_off(seen, hers, key) { none } else { hers.kept.get(key) }
+}
+
+spec fn is_left_off(seen: Seen, hers: HerLabels, key: Text) -> Bool {
+  is_hidden = seen.sight != :clear
+  is_crossing = seen.water is :bridge | :ford | :culvert | :unsure
+  (key == "surface" and is_hidden)
+    or ((key == "bridge" or key == "ford") and (is_hidden or is_crossing))
+    or (key == "layer" and hers.kept.has("bridge") and (is_hidden or is_crossing))
 }
 
 pub spec fn gives(seen: Seen, hers: HerLabels, labels: Labels) -> Bool {
   every key: Text { labels.get(key) == value_at(seen, hers, key) }
 }
 
-// How the labels at one spot differ from her line's. A part that she couldn't see never gets a
-// surface, a bridge or a ford, so any that her line had are withheld there.
-pub data Changes { added: List<Label>, withholds: Bool }
+// How the labels at one spot differ from her line's. `withheld` has the keys that it goes without.
+pub data Changes { added: List<Label>, withheld: List<Text> }
 
-fn needs_sight(key: Str) -> Bool { key == "surface" or key == "bridge" or key == "ford" }
+const doubted_keys: List<Text> = ["surface", "bridge", "ford", "layer"]
+
+// Whether her answers at one spot overrule what her line had for this key.
+fn is_overruled(key: Str, seen: Seen, hers: HerLabels) -> Bool {
+  is_plain_road = seen.sight == :clear and seen.water == :dry
+  match key {
+    "surface" => seen.sight != :clear
+    "bridge" | "ford" => not is_plain_road
+    // Without a bridge, her layer is about something else, such as a tunnel.
+    "layer" => not is_plain_road and hers.kept.has("bridge")
+    else => false
+  }
+}
+
+fn is_withheld(key: Str, seen: Seen, hers: HerLabels) -> Bool {
+  claim result == (hers.kept.has(key) and value_at(seen, hers, key) is none)
+
+  hers.kept.has(key) and is_overruled(key, seen, hers) and guide.labels(seen).all(label => label.key != key)
+}
 
 fn is_added(label: Label, seen: Seen, hers: HerLabels) -> Bool {
   guide.labels(seen).has(label) and hers.kept.get(label.key) != label.value
@@ -42,17 +66,20 @@ pub fn changes_at(seen: Seen, hers: HerLabels) -> Changes {
       == (guide.labels(seen).has(label) and hers.kept.get(label.key) != label.value)
   }
 
+  claim every key: Text {
+    result.withheld.has(key) == (hers.kept.has(key) and value_at(seen, hers, key) is none)
+  }
+
   Changes {
     added: Label.all.filter(label => is_added(label, seen, hers)),
-    withholds: seen.sight != :clear
-      and (hers.kept.has("surface") or hers.kept.has("bridge") or hers.kept.has("ford")),
+    withheld: doubted_keys.filter(key => is_withheld(key, seen, hers)),
   }
 }
 
 // The guide's labels come first, and then hers in the file's order.
-fn combined(given: [Label], withholds: Bool, hers: HerLabels) -> Labels {
+fn combined(given: [Label], withheld: [Text], hers: HerLabels) -> Labels {
   claim every key: Text {
-    result.get(key) == combined_value(given, withholds, hers, key)
+    result.get(key) == combined_value(given, withheld, hers, key)
   }
 
   var labels = Labels()
@@ -68,11 +95,11 @@ fn combined(given: [Label], withholds: Bool, hers: HerLabels) -> Labels {
         == if _rest.has(other) {
           guides_value(given, other)
         } else {
-          combined_value(given, withholds, hers, other)
+          combined_value(given, withheld, hers, other)
         }
     }
 
-    if not labels.has(key) and not (withholds and needs_sight(key)) { labels[key] = value }
+    if not labels.has(key) and not withheld.has(key) { labels[key] = value }
   }
 
   labels
@@ -90,17 +117,18 @@ pub fn Labeling.new(answers: [Seen], changes: Changes, hers: HerLabels) -> Label
   from_guide =
     guide.labels(answers[0]).filter(label => answers.all(seen => guide.labels(seen).has(label)))
 
+  prove every seen in answers { every label in changes.added { guide.labels(seen).has(label) } }
   prove every label in changes.added { from_guide.has(label) }
   prove every seen in answers {
     every key: Text {
-      combined_value(from_guide, changes.withholds, hers, key) == value_at(seen, hers, key)
+      combined_value(from_guide, changes.withheld, hers, key) == value_at(seen, hers, key)
     }
   } by {
     shared_is_enough(seen, from_guide, hers, key)
   }
 
   Labeling {
-    labels: combined(from_guide, changes.withholds, hers),
+    labels: combined(from_guide, changes.withheld, hers),
     from_guide,
     is_guess: answers.any(seen => guide.is_guess(guide.labels(seen))),
   }
@@ -110,16 +138,16 @@ spec fn guides_value(given: [Label], key: Text) -> Text? {
   (try given.last_where(label => label.key == key)).value
 }
 
-spec fn combined_value(given: [Label], withholds: Bool, hers: HerLabels, key: Text) -> Text? {
+spec fn combined_value(given: [Label], withheld: [Text], hers: HerLabels, key: Text) -> Text? {
   if guides_value(given, key) is some(value) { return value }
-  if withholds and needs_sight(key) { none } else { hers.kept.get(key) }
+  if withheld.has(key) { none } else { hers.kept.get(key) }
 }
 
 // Where the guide gives a label to only part of a stretch, it's one of hers too.
 proof fn shared_is_enough(seen: Seen, shared: [Label], hers: HerLabels, key: Text) {
   require every label in shared { guide.labels(seen).has(label) }
   require every label in changes_at(seen, hers).added { shared.has(label) }
-  claim combined_value(shared, changes_at(seen, hers).withholds, hers, key)
+  claim combined_value(shared, changes_at(seen, hers).withheld, hers, key)
     == value_at(seen, hers, key)
 
   if shared.last_where(label => label.key == key) is none
@@ -134,13 +162,6 @@ proof fn guide_stands(seen: Seen, hers: HerLabels, label: Label) {
   claim if value_at(seen, hers, label.key) == label.value {
     guide.labels(seen).has(label) or hers.kept.get(label.key) == label.value
   }
-}
-
-proof fn withheld_is_missing(seen: Seen, hers: HerLabels) {
-  claim changes_at(seen, hers).withholds
-    == ((hers.kept.has("surface") and value_at(seen, hers, "surface") is none)
-      or (hers.kept.has("bridge") and value_at(seen, hers, "bridge") is none)
-      or (hers.kept.has("ford") and value_at(seen, hers, "ford") is none))
 }
 
 pub proof fn same_labels_are_same_changes(
@@ -171,8 +192,7 @@ pub proof fn same_labels_are_same_changes(
       label => is_added(label, second, hers),
     )
     prove changes_at(first, hers).added == changes_at(second, hers).added
-    withheld_is_missing(first, hers)
-    withheld_is_missing(second, hers)
+    filter_same(doubted_keys, key => is_withheld(key, first, hers), key => is_withheld(key, second, hers))
   }
 }
 
@@ -183,4 +203,15 @@ pub spec fn lacks_ground(labels: Labels) -> Bool {
 pub proof fn hidden_lacks_ground(seen: Seen, hers: HerLabels, labels: Labels) {
   require gives(seen, hers, labels)
   claim seen.sight == :clear or lacks_ground(labels)
+}
+
+pub spec fn is_true_to_crossing(seen: Seen, labels: Labels) -> Bool {
+  seen.water == :dry
+    or (labels.has("bridge") == (seen.sight == :clear and seen.water == :bridge)
+      and labels.has("ford") == (seen.sight == :clear and seen.water == :ford))
+}
+
+pub proof fn crossing_is_as_marked(seen: Seen, hers: HerLabels, labels: Labels) {
+  require gives(seen, hers, labels)
+  claim is_true_to_crossing(seen, labels)
 }

@@ -1,7 +1,6 @@
 // Splits the road wherever its labels change, and finds which of her line's labels that alters.
-import ./answers { Seen }
 import ./her_labels { HerLabels, Property }
-import ./labeling { Changes, Labeling, Labels, changes_at, gives }
+import ./labeling { Changes, Labeling, changes_at, gives, is_true_to_crossing }
 import ./runs { Run }
 import ./survey { Survey }
 
@@ -89,20 +88,16 @@ pub fn of(survey: Survey, hers: HerLabels) -> List<Stretch> {
     every meter in stretch.from..stretch.to {
       survey.seen.at(meter) is some(seen)
         and (seen.sight == :clear or labeling.lacks_ground(stretch.value.labels))
+        and is_true_to_crossing(seen, stretch.value.labels)
     }
   } by {
     if survey.seen.at(meter) is some(seen) {
       labeling.hidden_lacks_ground(seen, hers, stretch.value.labels)
+      labeling.crossing_is_as_marked(seen, hers, stretch.value.labels)
     }
   }
 
   found
-}
-
-spec fn is_true_to_crossing(seen: Seen, labels: Labels) -> Bool {
-  seen.water == :dry
-    or (labels.has("bridge") == (seen.sight == :clear and seen.water == :bridge)
-      and labels.has("ford") == (seen.sight == :clear and seen.water == :ford))
 }
 
 spec fn is_right(stretch: Stretch, survey: Survey, hers: HerLabels) -> Bool {
