@@ -255,3 +255,40 @@ test "her ford is left off a bridge and a guess, but a layer that has no bridge 
   ]
   expect named_keys(tab) == ["ford", "layer"]
 }
+
+test "the fixme of her own download comes off where she can now see the surface" {
+  tab = open_labeled("\{}")
+  tab.click("2. Hidden")
+  mark(tab, "Cloud", 0, 800)
+  _ = downloaded(tab)
+  tab.click("Start over")
+  tab.click("Clear this road")
+  open_file(tab, tab.downloads()[0].text())
+  fixme = "fixme=not visible, line is a guess"
+  expect labeled(tab) == ["0–800 m highway=road {fixme}"]
+  tab.click("1. Kind")
+  mark(tab, "Road", 0, 800)
+  tab.click("3. Surface")
+  mark(tab, "Paved", 0, 500)
+  expect labeled(tab)
+    == ["0–500 m highway=unclassified surface=paved", "500–800 m highway=unclassified {fixme}"]
+  expect named_keys(tab) == ["highway", "fixme"]
+  tab.click("2. Hidden")
+  mark(tab, "Trees", 400, 500)
+  expect labeled(tab)
+    == ["0–400 m highway=unclassified surface=paved", "400–800 m highway=unclassified {fixme}"]
+}
+
+test "a ford settles her fixme about a crossing, but a surface doesn't, and nor is any other lost" {
+  (note, is_settled) = each(("water crossing, type unknown", true), ("check name", false))
+  tab = open_labeled(`{"fixme": ` + json.quote(note) + "}")
+  tab.click("3. Surface")
+  mark(tab, "Paved", 0, 800)
+  kept = "highway=road surface=paved fixme={note}"
+  expect labeled(tab) == ["0–800 m {kept}"] and named_keys(tab).is_empty()
+  tab.click("4. Water")
+  mark(tab, "Ford", 100, 120)
+  ford = "highway=road surface=paved ford=yes{if is_settled { "" } else { " fixme={note}" }}"
+  expect labeled(tab) == ["0–100 m {kept}", "100–120 m {ford}", "120–800 m {kept}"]
+  expect named_keys(tab).join(" ") == if is_settled { "fixme" } else { "" }
+}
