@@ -73,6 +73,20 @@ fn key_of(label: Str) -> Text { label.cut('=').0 }
 
 fn guides(meter: Meter) -> List<Text> { labels(meter).lines().map(label => Text(label)) }
 
+// The last is her own, and the rest are the guide's.
+const fixmes: List<Text> = [
+  "fixme=not visible, line is a guess",
+  "fixme=not visible, line and water crossing are guesses",
+  "fixme=water crossing, type unknown",
+  "fixme=not visible, ask at the mill",
+]
+
+fn settles(meter: Meter, label: Str) -> Bool {
+  if meter[1] != "In plain view" { return false }
+  if meter[3] is "Bridge" | "Ford" | "Culvert" { return fixmes[..3].has(label) }
+  meter[2] is "Paved" | "Unpaved" and fixmes[..2].has(label)
+}
+
 fn with_hers(meter: Meter, line: Line) -> List<Text> {
   var taken = guides(meter).map(key_of)
   if meter[1] != "In plain view" { taken.push("surface") }
@@ -81,7 +95,7 @@ fn with_hers(meter: Meter, line: Line) -> List<Text> {
     if line.map(key_of).has("bridge") { taken.push("layer") }
   }
 
-  guides(meter) + line.filter(label => not taken.has(key_of(label)))
+  guides(meter) + line.filter(label => not taken.has(key_of(label)) and not settles(meter, label))
 }
 
 fn listing(road: [Meter], line: Line?) -> List<Part> {
@@ -103,7 +117,7 @@ fn any_line(edit rng: Rng) -> Line {
     "bridge=yes",
     "layer=1",
     "ford=yes",
-    "fixme=not visible, line is a guess",
+    fixmes[rng.below(fixmes.size)],
   ]
   rng.sample(all, 5)
 }

@@ -215,3 +215,11 @@ pub proof fn crossing_is_as_marked(seen: Seen, hers: HerLabels, labels: Labels) 
   require gives(seen, hers, labels)
   claim is_true_to_crossing(seen, labels)
 }
+
+pub spec fn doubts_what_she_saw(seen: Seen, labels: Labels) -> Bool {
+  saw_crossing = seen.sight == :clear and seen.water != :dry and seen.water != :unsure
+  saw_road = saw_crossing or (seen.sight == :clear and seen.surface != :unsure)
+  fixme = labels.get("fixme")
+  (saw_road and (fixme == Label.guessed_line.value or fixme == Label.guessed_both.value))
+    or (saw_crossing and fixme == Label.guessed_crossing.value)
+}

@@ -1,6 +1,6 @@
 // Splits the road wherever its labels change, and finds which of her line's labels that alters.
 import ./her_labels { HerLabels, Property }
-import ./labeling { Changes, Labeling, changes_at, gives, is_true_to_crossing }
+import ./labeling { Changes, Labeling, changes_at, doubts_what_she_saw, gives, is_true_to_crossing }
 import ./runs { Run }
 import ./survey { Survey }
 
@@ -44,6 +44,13 @@ pub fn of(survey: Survey, hers: HerLabels) -> List<Stretch> {
   claim every stretch in result {
     every meter in stretch.from..stretch.to {
       survey.seen.at(meter) is some(seen) and is_true_to_crossing(seen, stretch.value.labels)
+    }
+  }
+
+  // None of the page's own warnings is left on a part where she has seen what it doubts.
+  claim every stretch in result {
+    every meter in stretch.from..stretch.to {
+      survey.seen.at(meter) is some(seen) and not doubts_what_she_saw(seen, stretch.value.labels)
     }
   }
 

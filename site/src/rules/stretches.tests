@@ -1,3 +1,4 @@
+import ./answers { Surface, Water }
 import ./helpers { mark, properties, survey_of }
 import ./survey { Mark }
 
@@ -49,6 +50,27 @@ test "her own fixme doesn't make a guess, and doesn't hide one" {
   expect outline(hers, []) == ["0-100 highway=track *fixme=not visible, line is a guess"]
   expect outline(hers, [mark(40, 60, :sight(:trees))])
     == ["0-100 highway=track *fixme=not visible, line is a guess ?"]
+}
+
+// The guide gives none of these stretches a fixme of its own.
+test "which of her answers take off which fixme" {
+  (fixme, by_surface, by_crossing) = each(
+    ("not visible, line is a guess", true, true),
+    ("not visible, line and water crossing are guesses", true, true),
+    ("water crossing, type unknown", false, true),
+    ("not visible, line is a guess ", false, false),
+    ("Water crossing, type unknown", false, false),
+    ("not visible", false, false),
+  )
+  hers = HerLabels([[her_labels.Property { key: "fixme", value: fixme }]])
+  for surface in Surface.all {
+    for water in [Water.bridge, :ford, :culvert, :dry] {
+      [only] = outline(hers, [mark(0, 100, :surface(surface)), mark(0, 100, :water(water))])
+        else panic("the road is the same all along")
+      is_off = (by_surface and surface != :unsure) or (by_crossing and water != :dry)
+      expect only.contains("fixme") == not is_off
+    }
+  }
 }
 
 // The road is a track, and its first half is paved.
