@@ -58,6 +58,7 @@ The page's own labeling guide is the project's sample guide. It's in OpenStreetM
 - **A hidden stretch doesn't get her `surface`, `bridge` or `ford`,** since it never gets those labels.
 - **Nor does a crossing get her `bridge` or `ford`,** whether she marked it Bridge, Ford, Culvert or Guess. It has just the one that the guide gives, if any.
 - **Her `layer` goes with her `bridge`.** If a `bridge` is kept from her line, with any value, her `layer` is left off crossings and hidden parts too. Otherwise it stays.
+- **The guide's own `fixme` comes off once she can see the road,** as when she opens her earlier download with clearer imagery. Where the road isn't hidden, Bridge, Ford or Culvert leaves off her `fixme` if it's exactly one of the guide's three, and Paved or Unpaved does if it's one of the two that begin "not visible". Any other stays. No water and In plain view take nothing off.
 - **Neighbors that her labels make identical are joined.** If her line had `surface=paved`, marking part of it Paved doesn't split it. A label is listed as the guide's only if the guide gives it to the whole stretch, and a stretch is a guess if any of it is.
 - **Beside the download,** the page names the key of each label that her line had, kept or not, that any piece lacks or has with another value. If there's none, it says nothing. An empty key is shown as “”.
 - **They're saved with the line,** and come and go with it. They don't fill in her answers or the road's name. A line that was saved before they were kept has none.
@@ -75,6 +76,7 @@ The proofs are about what's worked out from her marked answers and her line. For
 | A stretch she couldn't see never gets a surface label. | If even one meter of a stretch is marked hidden, it has no `surface`, `bridge` or `ford`, even if her line had one. That's just those three keys, so her `SURFACE` or `smoothness` would stay. Changing a kind, a surface or a crossing never changes what's hidden. | |
 | The guide gives each stretch the right labels. | It gives the `highway` for her kind. Where the road is visible, it gives just the surface, bridge or ford that she marked. It gives a `layer` only with a bridge, and always then. It gives a `fixme` to each hidden part and guessed crossing, and to nothing else. Her line's labels are added afterward, so a visible stretch can have a surface that she didn't mark, and a bridge or ford where she marked no crossing. | How the labels are spelled. |
 | A crossing is labeled only as she marked it. | Wherever she marked a crossing, the stretch has a `bridge` just if she marked Bridge and could see it, and likewise a `ford`, whatever her line had. | |
+| The page's own warning doesn't outlast what she saw. | Where she marked a surface that she could see, a stretch has neither of the guide's "not visible" `fixme`s. Where she could see a Bridge, Ford or Culvert, it has none of the three. | |
 | A guess isn't passed off as seen. | A stretch counts as a guess if any of it is hidden, is of unknown kind or has a guessed crossing, and not otherwise. | |
 | Correcting one stretch leaves her other answers intact. | Marking, moving, removing and correcting change only the questions that she changed, and only on those meters. Where a mark is removed or moved away, its question is left blank. A new length keeps every answer that's still on the road. | |
 | What she's given to change is what she said. | The marks match her answers, and leave none out. A correction begins with the stretch's answer, unless that varies along it. A part that's offered for marking has no answer to that question yet. | That a part is offered at all. |
@@ -83,7 +85,7 @@ The proofs are about what's worked out from her marked answers and her line. For
 | Going on with no distances, or pressing Clear, never changes a mark. | Moving to the next step saves nothing, and nor does clearing an answer. A hidden part, a crossing, an opened mark or an answer with a distance never counts as "nothing to mark". | That the buttons do nothing more, and that she's warned if any other answer is dropped. |
 | The downloaded pieces, laid end to end, are her line. | They run from her first point to her last, and each begins where the one before ends. They have all her points, unmoved and in order. A point is added only where two pieces meet. | Reading her file, joining its lines and measuring them. That an added point is on her line, and that each split is at the right distance. |
 | Each piece has at least two points, and its stretch's labels. | There's one piece for each stretch, in order, with that stretch's labels and two or more points. | |
-| Her labels are kept. | A label is kept if every feature has it with the same value and it's fit to be a label, and not otherwise. A stretch has the guide's labels, and hers for the other keys, and no more. It goes without her `surface`, `bridge`, `ford` and `layer` just where the rules above say. | Reading the properties from her file, and which features count. What's fit to be a label: its length, line breaks and "=". The labels' order and reasons. |
+| Her labels are kept. | A label is kept if every feature has it with the same value and it's fit to be a label, and not otherwise. A stretch has the guide's labels, and hers for the other keys, and no more. It goes without her `surface`, `bridge`, `ford`, `layer` and `fixme` just where the rules above say. | Reading the properties from her file, and which features count. What's fit to be a label: its length, line breaks and "=". The labels' order and reasons. |
 | A label that her line had is on every piece, unchanged, or its key is named. | That's so for every property that was read from her file, even one that was left off. Only keys that her line had are named. | That none is missed in the reading, and that no key is named needlessly. |
 | Opening a line is like any new length. | The road gets that line, its labels and its length. It keeps its names, and every answer that's still on it stays at its distance, even if the line is a different one. | The warnings that her answers were dropped or need checking, the undo, and removing the line. |
 

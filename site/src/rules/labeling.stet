@@ -24,9 +24,14 @@ spec fn value_at(seen: Seen, hers: HerLabels, key: Text) -> Text? {
 spec fn is_left_off(seen: Seen, hers: HerLabels, key: Text) -> Bool {
   is_hidden = seen.sight != :clear
   is_crossing = seen.water is :bridge | :ford | :culvert | :unsure
+  fixme = hers.kept.get("fixme")
+  says_hidden = fixme == "not visible, line is a guess" or fixme == "not visible, line and water crossing are guesses"
+  is_guides = says_hidden or fixme == "water crossing, type unknown"
   (key == "surface" and is_hidden)
     or ((key == "bridge" or key == "ford") and (is_hidden or is_crossing))
     or (key == "layer" and hers.kept.has("bridge") and (is_hidden or is_crossing))
+    or (key == "fixme" and not is_hidden and is_guides and seen.water is :bridge | :ford | :culvert)
+    or (key == "fixme" and not is_hidden and says_hidden and seen.surface is :paved | :unpaved)
 }
 
 pub spec fn gives(seen: Seen, hers: HerLabels, labels: Labels) -> Bool {
@@ -36,7 +41,7 @@ pub spec fn gives(seen: Seen, hers: HerLabels, labels: Labels) -> Bool {
 // How the labels at one spot differ from her line's. `withheld` has the keys that it goes without.
 pub data Changes { added: List<Label>, withheld: List<Text> }
 
-const doubted_keys: List<Text> = ["surface", "bridge", "ford", "layer"]
+const doubted_keys: List<Text> = ["surface", "bridge", "ford", "layer", "fixme"]
 
 // Whether her answers at one spot overrule what her line had for this key.
 fn is_overruled(key: Str, seen: Seen, hers: HerLabels) -> Bool {
@@ -46,8 +51,18 @@ fn is_overruled(key: Str, seen: Seen, hers: HerLabels) -> Bool {
     "bridge" | "ford" => not is_plain_road
     // Without a bridge, her layer is about something else, such as a tunnel.
     "layer" => not is_plain_road and hers.kept.has("bridge")
+    "fixme" => hers.kept.get(key) is some(note) and is_settled(note, seen)
     else => false
   }
+}
+
+// Whether this is a fixme of the guide's, from an earlier download, that she can now clear.
+fn is_settled(note: Str, seen: Seen) -> Bool {
+  if seen.sight != :clear { return false }
+  knows_crossing = seen.water is :bridge | :ford | :culvert
+  if note == Label.guessed_crossing.value { return knows_crossing }
+  (note == Label.guessed_line.value or note == Label.guessed_both.value)
+    and (knows_crossing or seen.surface != :unsure)
 }
 
 fn is_withheld(key: Str, seen: Seen, hers: HerLabels) -> Bool {
@@ -200,20 +215,10 @@ pub spec fn lacks_ground(labels: Labels) -> Bool {
   not (labels.has("surface") or labels.has("bridge") or labels.has("ford"))
 }
 
-pub proof fn hidden_lacks_ground(seen: Seen, hers: HerLabels, labels: Labels) {
-  require gives(seen, hers, labels)
-  claim seen.sight == :clear or lacks_ground(labels)
-}
-
 pub spec fn is_true_to_crossing(seen: Seen, labels: Labels) -> Bool {
   seen.water == :dry
     or (labels.has("bridge") == (seen.sight == :clear and seen.water == :bridge)
       and labels.has("ford") == (seen.sight == :clear and seen.water == :ford))
-}
-
-pub proof fn crossing_is_as_marked(seen: Seen, hers: HerLabels, labels: Labels) {
-  require gives(seen, hers, labels)
-  claim is_true_to_crossing(seen, labels)
 }
 
 pub spec fn doubts_what_she_saw(seen: Seen, labels: Labels) -> Bool {
@@ -222,4 +227,11 @@ pub spec fn doubts_what_she_saw(seen: Seen, labels: Labels) -> Bool {
   fixme = labels.get("fixme")
   (saw_road and (fixme == Label.guessed_line.value or fixme == Label.guessed_both.value))
     or (saw_crossing and fixme == Label.guessed_crossing.value)
+}
+
+pub proof fn agrees_with_her(seen: Seen, hers: HerLabels, labels: Labels) {
+  require gives(seen, hers, labels)
+  claim seen.sight == :clear or lacks_ground(labels)
+  claim is_true_to_crossing(seen, labels)
+  claim not doubts_what_she_saw(seen, labels)
 }

@@ -96,11 +96,11 @@ pub fn of(survey: Survey, hers: HerLabels) -> List<Stretch> {
       survey.seen.at(meter) is some(seen)
         and (seen.sight == :clear or labeling.lacks_ground(stretch.value.labels))
         and is_true_to_crossing(seen, stretch.value.labels)
+        and not doubts_what_she_saw(seen, stretch.value.labels)
     }
   } by {
     if survey.seen.at(meter) is some(seen) {
-      labeling.hidden_lacks_ground(seen, hers, stretch.value.labels)
-      labeling.crossing_is_as_marked(seen, hers, stretch.value.labels)
+      labeling.agrees_with_her(seen, hers, stretch.value.labels)
     }
   }
 
