@@ -25,7 +25,8 @@ spec fn is_left_off(seen: Seen, hers: HerLabels, key: Text) -> Bool {
   is_hidden = seen.sight != :clear
   is_crossing = seen.water is :bridge | :ford | :culvert | :unsure
   fixme = hers.kept.get("fixme")
-  says_hidden = fixme == "not visible, line is a guess" or fixme == "not visible, line and water crossing are guesses"
+  says_hidden = fixme == "not visible, line is a guess"
+    or fixme == "not visible, line and water crossing are guesses"
   is_guides = says_hidden or fixme == "water crossing, type unknown"
   (key == "surface" and is_hidden)
     or ((key == "bridge" or key == "ford") and (is_hidden or is_crossing))
@@ -68,7 +69,9 @@ fn is_settled(note: Str, seen: Seen) -> Bool {
 fn is_withheld(key: Str, seen: Seen, hers: HerLabels) -> Bool {
   claim result == (hers.kept.has(key) and value_at(seen, hers, key) is none)
 
-  hers.kept.has(key) and is_overruled(key, seen, hers) and guide.labels(seen).all(label => label.key != key)
+  hers.kept.has(key)
+    and is_overruled(key, seen, hers)
+    and guide.labels(seen).all(label => label.key != key)
 }
 
 fn is_added(label: Label, seen: Seen, hers: HerLabels) -> Bool {
@@ -132,7 +135,10 @@ pub fn Labeling.new(answers: [Seen], changes: Changes, hers: HerLabels) -> Label
   from_guide =
     guide.labels(answers[0]).filter(label => answers.all(seen => guide.labels(seen).has(label)))
 
-  prove every seen in answers { every label in changes.added { guide.labels(seen).has(label) } }
+  prove every seen in answers {
+    every label in changes.added { guide.labels(seen).has(label) }
+  }
+
   prove every label in changes.added { from_guide.has(label) }
   prove every seen in answers {
     every key: Text {
@@ -207,7 +213,11 @@ pub proof fn same_labels_are_same_changes(
       label => is_added(label, second, hers),
     )
     prove changes_at(first, hers).added == changes_at(second, hers).added
-    filter_same(doubted_keys, key => is_withheld(key, first, hers), key => is_withheld(key, second, hers))
+    filter_same(
+      doubted_keys,
+      key => is_withheld(key, first, hers),
+      key => is_withheld(key, second, hers),
+    )
   }
 }
 
