@@ -47,7 +47,7 @@ The page's own labeling guide is the project's sample guide. It's in OpenStreetM
 - **It's saved with the road.** Opening a line, which replaces any that's open, is one step to undo. So is **Remove my line**, which keeps her answers and length. **Start over** clears it.
 - **Its shape** is drawn beside the strip, or under it in a narrow window, with north up. The word "Start" goes beside its start, and clear of the line where there's room.
 - **A pasted place** is "latitude, longitude". It gives the distance of the nearest spot on the line, to the nearest meter, and the earliest on a tie. One that's over 50 m from the line is refused. A number such as "1,200" is still a distance, and a place that's typed isn't read.
-- **The download** has one LineString for each stretch, with just that stretch's labels. A split uses the first of her points whose distance rounds to that meter. Failing that, it adds a point in proportion by latitude and longitude, to seven decimals. The last piece always runs to her last point. She's told that the file replaces her traced line, and mustn't be uploaded beside it. The file is named after the road. If its splits take it past 10,000 points, it can't be opened here again.
+- **The download** has one LineString for each stretch, with just that stretch's labels. A split uses the first of her points whose distance rounds to that meter. Failing that, it adds a point in proportion by latitude and longitude, to seven decimals. The last piece always runs to her last point. She's told that the file replaces her traced line, and mustn't be uploaded beside it. The file is named after the road, and its name ends ", labeled.geojson". For that alone, a Name of over 221 bytes in UTF-8 is shortened, between characters, which leaves room for the number that a browser adds to a second download. If its splits take it past 10,000 points, it can't be opened here again.
 - **Each question** for someone local gives the place of its middle, to five decimals.
 
 ### The labels that her line already has
@@ -89,10 +89,11 @@ The proofs are about what's worked out from her marked answers and her line. For
 | A label that her line had is on every piece, unchanged, or its key is named. | That's so for every property that was read from her file, even one that was left off. Only keys that her line had are named. | That none is missed in the reading, and that no key is named needlessly. |
 | Opening a line is like any new length. | The road gets that line, its labels and its length. It keeps its names, and every answer that's still on it stays at its distance, even if the line is a different one. | The warnings that her answers were dropped or need checking, the undo, and removing the line. |
 
-Three more rules are proved for every control, in site/src/app.stet. They rest on Stet's experimental model of a page, as does the proof that going on and clearing save nothing.
+Four more rules are proved for every control, in site/src/app.stet. They rest on Stet's experimental model of a page, as does the proof that going on and clearing save nothing.
 
 - **Start over** happens only after a yes in a dialog. That no other control clears a road is only tested.
 - A line is opened only if its file was read and not refused. That a refused file changes nothing else is only tested.
+- A download's name is never over 238 bytes, and so fits on a disk. That it's the start of her Name is only tested.
 - Only desk.stet, which keeps her undo and watches for other tabs, writes to the browser's storage.
 
 **Checked as the page runs:**
@@ -100,7 +101,7 @@ Three more rules are proved for every control, in site/src/app.stet. They rest o
 - A saved road is used only if it's from 1 m to 100 km long and its parts cover it exactly. If it has a line, that has to be one that could be opened, and as long as the road. If it has her labels, they have to be fit to be labels, and come with a line. Otherwise she's warned, and her next change sets the damaged save aside.
 - A change, an undo or a redo is saved only if the saved road is still the one that's shown. If this tab had missed another's change, it catches up, changes nothing and tells her. That can't catch two saves within a few milliseconds.
 
-All the rest is only tested: the practice coach, saving, undo, the warnings about work that isn't kept, which files are refused, pasted places, the places in the questions, that scrolling leaves her distances alone, how wide a mark is to press, where warnings and the word "Start" go, and what the page draws. site/src/model.tests plays whole sessions beside a plain list of meters, to check the page between the proofs. test/killed_browser.py kills Chromium, to check that her marks outlast a crash, test/largest_line.py times a line of 10,000 points and 1,000 labels, test/covered_title.py checks that a warning hides the title, and test/gliding_page.py stops a scroll with a finger on the handles. They need Python. Run `stet test --scripts`.
+All the rest is only tested: the practice coach, saving, undo, the warnings about work that isn't kept, which files are refused, pasted places, the places in the questions, that scrolling leaves her distances alone, how wide a mark is to press, where warnings and the word "Start" go, and what the page draws. site/src/model.tests plays whole sessions beside a plain list of meters, to check the page between the proofs. test/killed_browser.py kills Chromium, to check that her marks outlast a crash, test/largest_line.py times a line of 10,000 points and 1,000 labels, test/covered_title.py checks that a warning hides the title, test/gliding_page.py stops a scroll with a finger on the handles, and test/long_name.py looks on the disk for a download with a long name. They need Python. Run `stet test --scripts`.
 
 ## The code
 

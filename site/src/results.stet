@@ -63,8 +63,7 @@ view Download(traced: Line) {
 
   fn download() {
     text = pieces.geojson(pieces.split(traced, desk.current.survey, desk.current.labels))
-    name = "{desk.current.title()}, labeled.geojson"
-    Files.download(Files.from_bytes(name, "application/geo+json", text))
+    Files.download(Files.from_bytes(desk.current.file_name(), "application/geo+json", text))
   }
 
   <div class="download">

@@ -59,6 +59,21 @@ pub fn Road.title(self) -> Text { or_else(@name, "Unnamed road") }
 pub fn Road.start_name(self) -> Text { or_else(@start, "the start") }
 pub fn Road.end_name(self) -> Text { or_else(@end, "the end") }
 
+const file_ending = ", labeled.geojson"
+
+// In bytes. The claim about files in app.stet says why.
+const longest_file_name = 238
+
+// A long name is cut before a letter that doesn't fit with its accents, unless that leaves none.
+pub fn Road.file_name(self) -> Text {
+  claim result.size <= longest_file_name and result.ends_with(file_ending)
+
+  title = @title()
+  room = longest_file_name - file_ending.size
+  whole = unicode.grapheme_start(title, room)
+  "{title.first_bytes(if whole > 0 { whole } else { room })}{file_ending}"
+}
+
 pub fn meters(distance: Int) -> Text { "{distance.with_commas()} m" }
 pub fn span_text(from: Int, to: Int) -> Text { "{from.with_commas()}–{meters(to)}" }
 

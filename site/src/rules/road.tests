@@ -143,3 +143,20 @@ test "her labels go with her line, and leave its names and answers blank" {
   expect labeled_road("name=Kibeho highway=track lit").without_line()
     == Road { survey: Survey(800) }
 }
+
+fn file_stem(name: Str) -> Text {
+  Road { name, survey: Survey(1) }.file_name().strip_suffix(", labeled.geojson")
+    else panic("it always ends so")
+}
+
+test "a file's name is cut only where it has to be, and between whole characters" {
+  expect file_stem(" Mill Lane ") == "Mill Lane" and file_stem("") == "Unnamed road"
+  (letter, most) = each(("a", 221), ("ሀ", 73), ("🌍", 55), ("e\u{301}", 73), ("🇷🇼", 27))
+  for count in [most, most + 1, 300] {
+    expect file_stem(letter.repeat(count)) == letter.repeat(most)
+  }
+}
+
+test "a letter with more accents than fit still begins the file's name" {
+  expect file_stem("e" + "\u{301}".repeat(200)) == "e" + "\u{301}".repeat(110)
+}
