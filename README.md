@@ -63,6 +63,15 @@ The page's own labeling guide is the project's sample guide. It's in OpenStreetM
 - **Beside the download,** the page names the key of each label that her line had, kept or not, that any piece lacks or has with another value. If there's none, it says nothing. An empty key is shown as “”.
 - **They're saved with the line,** and come and go with it. They don't fill in her answers or the road's name. A line that was saved before they were kept has none.
 
+## Limits
+
+- **Can't tell** doesn't take off her line's `surface`.
+- A click outside a correction cancels it.
+- A long warning can cover buttons until it's closed.
+- A thin stretch at an end of the road may stay thin.
+- The page isn't made for forced colors or right-to-left landmarks.
+- It has to be served at the top of a site.
+
 ## Its rules
 
 `stet prove` proves the middle column below, for every road and every set of answers. Most of the claims are in site/src/rules.
