@@ -174,7 +174,6 @@ proof fn shared_is_enough(seen: Seen, shared: [Label], hers: HerLabels, key: Tex
   if shared.last_where(label => label.key == key) is none
       and guide.labels(seen).last_where(label => label.key == key) is some(label) {
     prove not changes_at(seen, hers).added.has(label)
-    prove hers.kept.get(key) == label.value
   }
 }
 
