@@ -119,3 +119,23 @@ test "a finger still moves a handle by a tap on the track, or by a slide of a fe
   expect tab.value("Starts at").to_int() is some(from) and 330 <= from <= 355
   expect tab.value("Start handle") == tab.value("Starts at") and tab.value("Stops at") == "740"
 }
+
+test "a finger that wavers sideways before it scrolls, or is interrupted, is taken back" {
+  set_time_limit(120s)
+  tab = pick_trees()
+  before = picked(tab)
+  target = each(css(".scene"), track())
+  tab.scroll_by(css("#step-heading"), 0.0, -1000.0)
+  top = tab.bounding_box(target).y
+  tab.finger_down(target, 100.0, 12.0)
+  tab.finger_move(target, 108.0, 12.0)
+  tab.finger_move(target, 108.0, -140.0)
+  tab.finger_up()
+  expect tab.bounding_box(target).y < top and picked(tab) == before
+
+  tab.finger_down(target, 100.0, 12.0)
+  tab.finger_move(target, 160.0, 12.0)
+  expect picked(tab) != before
+  tab.cancel_touch()
+  expect picked(tab) == before
+}
