@@ -1,5 +1,5 @@
 import test_tabs { BrowserTab, css }
-import ./steps { lane, mark, open_answered, open_at, span, stretches }
+import ./steps { confirm_start_over, lane, mark, open_answered, open_at, span, stretches }
 
 with test_tabs
 
@@ -221,8 +221,7 @@ test "a road that an earlier version saved is carried on, and doesn't come back 
   mark(tab, "Road", 0, 300)
   tab.reload()
   expect lane(tab, "way") == ["Road 0–300 m", "Track 300–800 m"]
-  tab.click("Start over")
-  tab.click("Clear this road")
+  confirm_start_over(tab)
   tab.reload()
   expect lane(tab, "way").is_empty()
 }

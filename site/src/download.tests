@@ -1,6 +1,6 @@
 // Getting her line back.
 import test_tabs { css }
-import ./steps { downloaded, open_file, open_line_a_answered }
+import ./steps { confirm_start_over, downloaded, open_file, open_line_a_answered }
 
 with test_tabs
 
@@ -21,8 +21,7 @@ test "the download has a piece for each stretch, with its labels, even after a r
 test "her download opens as one line, with no answers" {
   tab = open_line_a_answered()
   tab.click("Download my line")
-  tab.click("Start over")
-  tab.click("Clear this road")
+  confirm_start_over(tab)
   open_file(tab, tab.downloads()[0].text())
   expect tab.value("Length in meters") == "800" and tab.count(css(".mark")) == 0
   expect downloaded(tab) == [

@@ -1,8 +1,10 @@
 // Keeping the labels that her line already has.
 import json
 import test_tabs { BrowserTab, css }
-import ./rules/helpers { feature_of, features_of, line_string }
-import ./steps { downloaded, lane, line_a_points, mark, named_keys, open_at, open_file, stretches }
+import ./rules/helpers { feature_of, features_of, line_a_points, line_string }
+import ./steps {
+  confirm_start_over, downloaded, lane, mark, named_keys, open_at, open_file, stretches,
+}
 
 with test_tabs
 
@@ -92,8 +94,7 @@ test "her labels come and go with her line" {
 test "her download opens with the labels that its pieces share" {
   tab = open_kibeho()
   tab.click("Download my line")
-  tab.click("Start over")
-  tab.click("Clear this road")
+  confirm_start_over(tab)
   expect listed(tab) == ["0–1,000 m highway=road"]
   tab.click("The road")
   open_file(tab, tab.downloads()[0].text())
@@ -261,8 +262,7 @@ test "the fixme of her own download comes off where she can now see the surface"
   tab.click("2. Hidden")
   mark(tab, "Cloud", 0, 800)
   _ = downloaded(tab)
-  tab.click("Start over")
-  tab.click("Clear this road")
+  confirm_start_over(tab)
   open_file(tab, tab.downloads()[0].text())
   fixme = "fixme=not visible, line is a guess"
   expect labeled(tab) == ["0–800 m highway=road {fixme}"]

@@ -1,5 +1,5 @@
 import test_tabs { BrowserTab, css, wait }
-import ./steps { fill_in, lane, mark, open_at, span }
+import ./steps { confirm_start_over, fill_in, lane, mark, open_at, span }
 
 with test_tabs
 
@@ -84,7 +84,6 @@ test "she isn't warned when nothing is lost, or when she drops it herself" {
   fill_in(tab, "Paved", 0, 100)
   tab.click("Mark it and go on")
   fill_in(tab, "Ford", 0, 100)
-  tab.click("Start over")
-  tab.click("Clear this road")
+  confirm_start_over(tab)
   expect tab.count(css(".toast")) == 0
 }

@@ -3,9 +3,12 @@
 // shows what they give. The model is written from README.md, and shares no code with the page.
 import json
 import random { Rng }
-import test_tabs { BrowserTab, css, wait }
-import ./rules/helpers { feature_of, line_string }
-import ./steps { downloaded, fill_in, lane, mark, named_keys, open_at, open_file, stretches }
+import test_tabs { BrowserTab, css }
+import ./rules/helpers { feature_of, line_string, meters_per_degree }
+import ./steps {
+  downloaded, fill_in, lane, mark, named_keys, open_at, open_file, stretches,
+  wait_for_warnings_to_go,
+}
 
 table Topic | step: Str    | question: Str              | blank: Str {
   way       | "1. Kind"    | "What kind of way is it?"  | "Can’t tell"
@@ -141,7 +144,7 @@ fn any_part(edit rng: Rng, topic: Topic, length: Int) -> Part {
 }
 
 // Her line runs east along the equator, and has a point 0.2 m past its third meter.
-fn longitude(meters: F64) -> F64 { meters / 111_194.926_645 }
+fn longitude(meters: F64) -> F64 { meters / meters_per_degree }
 
 fn open_line(tab: BrowserTab, length: Int, line: Line) {
   points = [0.0, 3.2, F64(length)].map(meters => (longitude(meters), 0.0))
@@ -214,7 +217,7 @@ fn make(change: Change, tab: BrowserTab, edit road: List<Meter>, edit line: Line
 
       // Her lines have the same points just if they have the same length.
       is_another_line = if line is none { change == :open_line } else { length != road.size }
-      wait(11s)  // Earlier warnings go.
+      wait_for_warnings_to_go()
 
       // While a line is open, only another line can change the length.
       if line is not none or change == :open_line {

@@ -1,9 +1,9 @@
 // Opening her line, and taking it away again.
-import test_tabs { BrowserTab, css, wait }
-import ./rules/helpers { feature_of, features_of, line_string }
+import test_tabs { BrowserTab, css }
+import ./rules/helpers { feature_of, features_of, line_a_points, line_string }
 import ./steps {
-  downloaded, lane, line_a_points, mark, messages, open_at, open_file, open_line_a,
-  open_line_a_answered, open_own_road, stretches,
+  confirm_start_over, downloaded, lane, mark, messages, open_at, open_file, open_line_a,
+  open_line_a_answered, open_own_road, stretches, wait_for_warnings_to_go,
 }
 
 with test_tabs
@@ -66,8 +66,7 @@ test "removing her line keeps her answers and length, and is one step to undo" {
 
 test "starting over clears her line" {
   tab = open_line_a()
-  tab.click("Start over")
-  tab.click("Clear this road")
+  confirm_start_over(tab)
   expect length(tab) == "1,000 m" and not has_line(tab)
 }
 
@@ -172,7 +171,7 @@ test "she's told to check her answers when they land on another line" {
   tab.click("Undo")
   expect downloaded(tab) == before
 
-  wait(11s)
+  wait_for_warnings_to_go()
   tab.click("The road")
   open_file(tab, line_string("[[30.06,-1.95],[30.0645,-1.95]]"))
   expect messages(tab)
@@ -186,7 +185,7 @@ test "so she is if she answered with no line open, but not if the file is refuse
   tab.click("The road")
   open_file(tab, line_string(line_a_points))
   expect messages(tab) == [check_answers]
-  wait(11s)
+  wait_for_warnings_to_go()
   open_file(tab, "hello")
   expect messages(tab) == ["traced wasn’t opened. It can’t be read as GeoJSON or GPX. ×"]
 }
@@ -243,6 +242,6 @@ test "no mark moves onto other points without a warning, and there's no warning 
     has_mark = choice != "Can’t tell" and from < next.length
     expect messages(tab).has(check_answers) == (has_mark and (not has_line_open or next.shape != 0))
     if tab.stored(:unsent, "own-road") != saved { tab.click("Undo") }
-    wait(11s)
+    wait_for_warnings_to_go()
   }
 }

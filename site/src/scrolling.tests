@@ -1,7 +1,7 @@
 // Scrolling with a finger never changes the part that she picked.
 import random
 import test_tabs { BrowserTab, css, open_blank_tab }
-import ./steps { fill_in, span }
+import ./steps { fill_in, scroll_to_top, span }
 
 with test_tabs
 
@@ -31,7 +31,7 @@ fn handles_at(tab: BrowserTab, from: Int, to: Int) -> (F64, F64) {
 // With the page at its top, a finger lands on the target, `x` pixels from the window's left, and
 // slides right and up. This gives whether the page scrolled.
 fn swipe(tab: BrowserTab, target: Str, x: F64, right: F64, up: F64) -> Bool {
-  tab.scroll_by(css("#step-heading"), 0.0, -1000.0)
+  scroll_to_top(tab)
   box = tab.bounding_box(target)
   tab.finger_down(target, x - box.x, box.height / 2.0)
   tab.finger_move(target, x - box.x + right, box.height / 2.0 - up)
@@ -101,7 +101,7 @@ test "nor does a finger that lands on the strip while the page is scrolling" {
   set_time_limit(120s)
   tab = pick_trees()
   before = picked(tab)
-  tab.scroll_by(css("#step-heading"), 0.0, -1000.0)
+  scroll_to_top(tab)
   tab.finger_down(css(".legend"), 200.0, 5.0)
   tab.finger_move(css(".legend"), 200.0, -45.0)
   tab.finger_down(each(css(".scene"), track(), css(".lane.asked")), 90.0, 10.0, finger: 2)
@@ -125,7 +125,7 @@ test "a finger that wavers sideways before it scrolls, or is interrupted, is tak
   tab = pick_trees()
   before = picked(tab)
   target = each(css(".scene"), track())
-  tab.scroll_by(css("#step-heading"), 0.0, -1000.0)
+  scroll_to_top(tab)
   top = tab.bounding_box(target).y
   tab.finger_down(target, 100.0, 12.0)
   tab.finger_move(target, 108.0, 12.0)

@@ -1,5 +1,5 @@
 import test_tabs { css }
-import ./steps { lane, mark, open_at, span }
+import ./steps { confirm_start_over, lane, mark, open_at, span }
 
 with test_tabs
 
@@ -73,8 +73,7 @@ test "starting over asks first" {
   tab.click("Start over")
   tab.click("Cancel")
   expect lane(tab, "way") == ["Road 0–300 m"]
-  tab.click("Start over")
-  tab.click("Clear this road")
+  confirm_start_over(tab)
   expect lane(tab, "way").is_empty() and tab.is_visible("Start labeling")
 }
 
@@ -85,8 +84,7 @@ test "starting her own road over leaves the practice road, and can be undone" {
   tab.type("Landmark at the start", "the clinic")
   tab.click("1. Kind")
   mark(tab, "Path", 0, 100)
-  tab.click("Start over")
-  tab.click("Clear this road")
+  confirm_start_over(tab)
   expect tab.texts(css(".ends span")) == ["0 m the start", "the end 1,000 m"]
   expect lane(tab, "way").is_empty() and tab.is_disabled("Start over")
   tab.click("Undo")

@@ -1,7 +1,7 @@
 // What the page tests do again and again.
 import json
-import test_tabs { BrowserTab, becomes_true, css, open_tab }
-import ./rules/helpers { line_string }
+import test_tabs { BrowserTab, becomes_true, css, open_tab, wait }
+import ./rules/helpers { line_a_points, line_string }
 
 pub fn open_at(step: Str) -> BrowserTab {
   tab = open_tab("/")
@@ -27,6 +27,16 @@ pub fn mark(tab: BrowserTab, choice: Str, from: Int, to: Int) {
   tab.click("Mark it")
 }
 
+pub fn confirm_start_over(tab: BrowserTab) {
+  tab.click("Start over")
+  tab.click("Clear this road")
+}
+
+pub fn scroll_to_top(tab: BrowserTab) { tab.scroll_by(css("#step-heading"), 0.0, -1000.0) }
+
+// A warning shows for ten seconds, and an earlier one would be mistaken for the next step's.
+pub fn wait_for_warnings_to_go() { wait(11s) }
+
 pub fn lane(tab: BrowserTab, topic: Str) -> List<Text> { tab.texts(css(".lane-{topic} .mark")) }
 
 pub fn span(tab: BrowserTab) -> Text { "{tab.value("Starts at")} to {tab.value("Stops at")}" }
@@ -47,8 +57,6 @@ pub fn open_file(tab: BrowserTab, contents: Str) {
   tab.add_file("traced", "application/octet-stream", contents.bytes)
   tab.type(css("input[type=file]"), "traced")
 }
-
-pub const line_a_points = "[[30.06,-1.95],[30.0645,-1.95],[30.0645,-1.9473]]"
 
 pub fn open_line_a() -> BrowserTab {
   tab = open_at("My road")

@@ -1,6 +1,6 @@
 // Where a warning is drawn.
 import test_tabs { BrowserTab, css, wait }
-import ./steps { fill_in, mark, open_at, open_hooked_line }
+import ./steps { fill_in, mark, open_at, open_hooked_line, scroll_to_top }
 
 with test_tabs
 
@@ -61,7 +61,7 @@ test "a warning covers the whole title, and no button" {
   tab.resize(each(768, 1280, 1440, 1920), 800)
   tab.click("1. Kind")
   tab.paste("Starts at", "-1.99, 30")
-  tab.scroll_by(css("#step-heading"), 0.0, -1000.0)
+  scroll_to_top(tab)
   wait(1s)
   (warning, title) = (tab.bounding_box(css(".toast")), tab.bounding_box(css("h1")))
   expect warning.x <= title.x and title.x + title.width <= warning.x + warning.width

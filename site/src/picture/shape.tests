@@ -1,6 +1,8 @@
 import test_tabs { BrowserTab, css }
 import ../rules/helpers { line_string }
-import ../steps { fill_in, open_at, open_file, open_hooked_line, open_line_a, open_line_a_answered }
+import ../steps {
+  fill_in, open_at, open_file, open_hooked_line, open_line_a, open_line_a_answered, scroll_to_top,
+}
 
 with test_tabs
 
@@ -50,7 +52,7 @@ test "Mark it and the whole line stay in view at 1280 by 800, and a phone fits t
   tab.resize(1280, 800)
   for step in ["1. Kind", "2. Hidden", "3. Surface", "4. Water"] {
     tab.click(step)
-    tab.scroll_by(css("#step-heading"), 0.0, -1000.0)
+    scroll_to_top(tab)
     expect tab.bounding_box(css("h1")).y > 0.0
     for box in [tab.bounding_box("Mark it"), tab.bounding_box(css(".shape"))] {
       expect box.y + box.height <= 800.0 and box.x + box.width <= 1280.0

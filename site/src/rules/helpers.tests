@@ -1,3 +1,4 @@
+import json
 import ./answers { Answer }
 import ./her_labels { Property }
 import ./line { Line }
@@ -32,10 +33,13 @@ pub fn line_of(points: [Pair]) -> Line {
   Line(points.map(((longitude, latitude)) => Place { longitude, latitude }))
 }
 
-// It runs 500.09 m east and then north, 800.31 m in all.
-pub fn line_a() -> Line {
-  line_of([(30.06, -1.95), (30.0645, -1.95), (30.0645, -1.9473)])
-}
+// Line A runs 500.09 m east and then north, 800.31 m in all.
+pub const line_a_points = "[[30.06,-1.95],[30.0645,-1.95],[30.0645,-1.9473]]"
+
+pub fn line_a() -> Line { line_of(json.decode<List<Pair>>(line_a_points)) }
+
+// Along the equator. It's written out, so that a slip in the page's radius would show.
+pub const meters_per_degree = 111_194.926_644_558_74
 
 pub fn equator(count: Size) -> List<Pair> {
   List.filled_by(count, i => ((30.0 + F64(i) * 0.00008).round_to(5), 0.0))

@@ -1,4 +1,4 @@
-import ./helpers { equator, line_a, line_of }
+import ./helpers { equator, line_a, line_of, meters_per_degree }
 
 test "distances are great-circle" {
   expect line_a().distances.map(distance => distance.to_fixed(2)) == ["0.00", "500.09", "800.31"]
@@ -9,8 +9,7 @@ test "distances are great-circle" {
   expect line_of([(-90.0, 89.9), (90.0, 89.9)]).length == 22_239
 }
 
-// A degree along the equator is 111,194.93 m.
-fn eastward(meters: F64) -> Line { line_of([(0.0, 0.0), (meters / 111_194.926_645, 0.0)]) }
+fn eastward(meters: F64) -> Line { line_of([(0.0, 0.0), (meters / meters_per_degree, 0.0)]) }
 
 test "a line is from 1 m to 100 km long, to the nearest meter" {
   expect eastward(0.49) fails Refusal.too_short

@@ -1,4 +1,4 @@
-import ./helpers { feature_of, features_of, line_a, line_string, pairs }
+import ./helpers { feature_of, features_of, line_a, line_a_points, line_string, pairs }
 
 // The file's points, or else the name of what's wrong with it.
 fn reading(file: Str) -> Text {
@@ -11,7 +11,6 @@ fn feature(geometry: Str) -> Text { feature_of(`{"highway":"path","highway":"tra
 fn collection(geometries: [Str]) -> Text { features_of(geometries.map(feature)) }
 
 const point = `{"type":"Point","coordinates":[500,500]}`
-const line_a_text = "[[30.06,-1.95],[30.0645,-1.95],[30.0645,-1.9473]]"
 const east = "[[30.06,-1.95,1400],[30.0645,-1.95,1410.5]]"
 const north = "[[30.0645,-1.95,null],[30.0645,-1.9473]]"
 
@@ -19,11 +18,11 @@ test "a GeoJSON line may be bare or in features, whole or in parts, and among ot
   several = `{"type":"MultiLineString","coordinates":[` + "{east},[],{north}]}"
   area = `{"type":"Polygon","coordinates":[[[0,0],[1,0],[1,1],[0,0]]]}`
   for file in [
-    line_string(line_a_text),
-    "\u{FEFF}\n {line_string(line_a_text)}",
+    line_string(line_a_points),
+    "\u{FEFF}\n {line_string(line_a_points)}",
     several,
     feature(several),
-    feature(line_string(line_a_text)),
+    feature(line_string(line_a_points)),
     collection([point, line_string(east), "null", area, line_string(north)]),
   ] {
     expect line_in(file).line == line_a()
@@ -106,7 +105,7 @@ fn labels_in(file: [u8]) -> Text {
 }
 
 fn labels_from(properties: Str) -> Text {
-  labels_in(feature_of(properties, line_string(line_a_text)))
+  labels_in(feature_of(properties, line_string(line_a_points)))
 }
 
 test labels_from {
@@ -121,7 +120,7 @@ test labels_from {
 }
 
 test "a label in an older encoding is left off, and doesn't spoil the file" {
-  file = feature_of(`{"name":"Caf?","ref":"12","cl?":"1"}`, line_string(line_a_text))
+  file = feature_of(`{"name":"Caf?","ref":"12","cl?":"1"}`, line_string(line_a_points))
   expect labels_in(file.bytes.replace("?", [u8(0xE9)])) == "name ref=12 cl\u{FFFD}"
 }
 
@@ -137,6 +136,6 @@ test "only the features that make up her line have a say in its labels" {
 test "a bare line has no labels to share, and nor has a GPX file" {
   named = feature_of(`{"name":"Mill Lane"}`, line_string(east))
   expect labels_in(features_of([named, line_string(north)])) == "name"
-  expect labels_in(`{"properties":{"a":"1"},` + line_string(line_a_text)[1..]) == ""
+  expect labels_in(`{"properties":{"a":"1"},` + line_string(line_a_points)[1..]) == ""
   expect labels_in(route(`<name>Morning ride</name><rtept lat="0" lon="0.1"/>`)) == ""
 }

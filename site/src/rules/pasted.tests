@@ -1,4 +1,4 @@
-import ./helpers { Pair, line_a, line_of }
+import ./helpers { Pair, line_a, line_of, meters_per_degree }
 import ./place { Place }
 
 fn on_line_a(text: Str) -> Pasted { meaning_of(text, line_a()) }
@@ -35,9 +35,10 @@ test meter_on {
 }
 
 test "a place that's halfway between two meters gets the earlier" {
-  longitude = (F64(each(0..20)) + 0.5) / 111_194.926_644_558_74
+  earlier = each(0..20)
+  longitude = (F64(earlier) + 0.5) / meters_per_degree
   (meter, _) = line_of([(0.0, 0.0), (0.001, 0.0)]).nearest_to(Place { longitude, latitude: 0.0 })
-  expect meter == (longitude * 111_194.9).to_int_clamped()
+  expect meter == earlier
 }
 
 type Offset = Int where -300 <= it <= 300

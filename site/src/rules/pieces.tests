@@ -1,10 +1,12 @@
-import ./helpers { Pair, Stroke, drawn_survey, line_of, mark, pairs, properties, survey_of }
+import ./helpers {
+  Pair, Stroke, drawn_survey, line_of, mark, meters_per_degree, pairs, properties, survey_of,
+}
 import ./line_file
 import ./place { Place }
 
 // Points that are these meters east of 0, 0. The numbers have too many decimals to be split points.
 fn along_equator(distances: [F64]) -> List<Pair> {
-  distances.map(distance => (distance / 111_194.926_645, 0.0))
+  distances.map(distance => (distance / meters_per_degree, 0.0))
 }
 
 // Each piece as its points' distances, with a + for one that was added.
@@ -18,7 +20,7 @@ fn split_at(distances: List<F64>, cuts: List<Int>) -> Text {
     .map(
       piece => piece.points
         .map(point => {
-          distance = (point.place.longitude * 111_194.926_645).to_fixed(1)
+          distance = (point.place.longitude * meters_per_degree).to_fixed(1)
           if point.is_added { "+{distance}" } else { distance }
         })
         .join(" ")

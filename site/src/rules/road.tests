@@ -1,4 +1,4 @@
-import ./helpers { Stroke, drawn_survey, line_a, mark, properties, survey_of }
+import ./helpers { Stroke, drawn_survey, line_a, line_a_points, mark, properties, survey_of }
 
 fn mill_lane() -> Road {
   survey = survey_of(1500, [
@@ -122,7 +122,7 @@ fn labeled_road(written: Str) -> Road {
 test "a saved line is used only if it could be opened, and is as long as its road" {
   road = labeled_road("")
   text = json.encode(road)
-  expect text.contains(`"line":[[30.06,-1.95],[30.0645,-1.95],[30.0645,-1.9473]]`)
+  expect text.contains(`"line":` + line_a_points)
   expect json.try_decode<Road>(text) == road
   for (good, bad) in [("-1.9473", "-1.947"), ("-1.9473", "-91"), (":800", ":801")] {
     expect json.try_decode<Road>(text.replace(good, bad)) is none
@@ -133,8 +133,7 @@ test "her labels are saved in order, and are used only if they could be kept and
   road = labeled_road("ref=12 9=a 1=b lit")
   text = json.encode(road)
   expect json.decode<Road>(text) == road and json.encode(json.decode<Road>(text)) == text
-  line = "[[30.06,-1.95],[30.0645,-1.95],[30.0645,-1.9473]]"
-  for (good, bad) in [(`"12"`, `"1\n2"`), (`"ref"`, `"a=b"`), (line, "null")] {
+  for (good, bad) in [(`"12"`, `"1\n2"`), (`"ref"`, `"a=b"`), (line_a_points, "null")] {
     expect json.try_decode<Road>(text.replace(good, bad)) is none
   }
 }
