@@ -1,5 +1,5 @@
 import test_tabs { css }
-import ./steps { lane, mark, open_at, stretches }
+import ./steps { lane, mark, open_at, stretches_on_screen }
 
 with test_tabs
 
@@ -23,7 +23,7 @@ test "there's no coach on her own road" {
 
 test "the finished example has a bridge, a ford and a guess" {
   tab = open_at("See it finished")
-  expect stretches(tab) == [
+  expect stretches_on_screen(tab) == [
     "0–140 m highway=unclassified surface=paved",
     "140–170 m highway=unclassified surface=paved bridge=yes layer=1",
     "170–260 m highway=unclassified surface=paved",

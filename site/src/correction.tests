@@ -1,11 +1,11 @@
 import test_tabs { css }
-import ./steps { lane, mark, open_answered, open_at, stretches }
+import ./steps { lane, mark, open_answered, open_at, stretches_on_screen }
 
 with test_tabs
 
 test "correcting the ford to a bridge leaves the other stretches as they were" {
   tab = open_answered()
-  var expected = stretches(tab)
+  var expected = stretches_on_screen(tab)
   expected[2] = "460–480 m highway=track surface=paved bridge=yes layer=1"
   tab.click("Correct stretch 3")
   expect tab.value("Does it cross any water?") == "Ford" and tab.is_disabled("Save correction")
@@ -13,7 +13,7 @@ test "correcting the ford to a bridge leaves the other stretches as they were" {
   tab.type("What is the surface?", "Paved")
   expect tab.texts(css(".preview p")) == [expected[2]]
   tab.click("Save correction")
-  expect stretches(tab) == expected
+  expect stretches_on_screen(tab) == expected
 }
 
 test "a stretch that's corrected to match its neighbor is joined to it" {
@@ -33,16 +33,16 @@ test "answers that vary along a joined stretch are kept" {
   tab.type("What is the surface?", "Paved")
   tab.click("Save correction")
   expect lane(tab, "sight") == ["Trees 600–700 m", "Cloud 700–800 m"]
-  expect stretches(tab)[4] == "600–800 m highway=path fixme=not visible, line is a guess"
+  expect stretches_on_screen(tab)[4] == "600–800 m highway=path fixme=not visible, line is a guess"
 }
 
 test "a correction that's abandoned changes nothing, and isn't carried to the next" {
   tab = open_answered()
-  before = stretches(tab)
+  before = stretches_on_screen(tab)
   tab.click("Correct stretch 1")
   tab.type("What kind of way is it?", "Path")
   tab.press("escape")
-  expect stretches(tab) == before
+  expect stretches_on_screen(tab) == before
   tab.click("Correct stretch 2")
   expect tab.value("What kind of way is it?") == "Track" and tab.is_disabled("Save correction")
 }

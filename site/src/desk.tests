@@ -1,14 +1,16 @@
 import test_tabs { BrowserTab, css }
-import ./steps { confirm_start_over, lane, mark, open_answered, open_at, span, stretches }
+import ./steps {
+  confirm_start_over, lane, mark, open_answered, open_at, span, stretches_on_screen,
+  visit_stretches,
+}
 
 with test_tabs
 
 test "answers are still there after a reload" {
   tab = open_answered()
-  before = stretches(tab)
+  before = stretches_on_screen(tab)
   tab.reload()
-  tab.click("Your labels")
-  expect stretches(tab) == before and before.size == 5
+  expect visit_stretches(tab) == before and before.size == 5
 }
 
 test "a mark can be undone and redone, by button or by key" {
@@ -110,10 +112,9 @@ test "a saved road with a gap in it isn't used" {
   text = tab.stored(:unsent, "practice-road") else ""
   expect text.contains(`"from":300`)
   tab.store(:unsent, "practice-road", text.replace(`"from":300`, `"from":310`))
-  expect stretches(tab)[1] == "300–460 m highway=track surface=unpaved"
+  expect stretches_on_screen(tab)[1] == "300–460 m highway=track surface=unpaved"
   tab.reload()
-  tab.click("Your labels")
-  expect stretches(tab) == ["0–800 m highway=road"]
+  expect visit_stretches(tab) == ["0–800 m highway=road"]
   expect tab.is_visible(warning)
 }
 

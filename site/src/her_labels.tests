@@ -3,7 +3,8 @@ import json
 import test_tabs { BrowserTab, css }
 import ./rules/helpers { feature_of, features_of, line_a_points, line_string }
 import ./steps {
-  confirm_start_over, downloaded, lane, mark, named_keys, open_at, open_file, stretches,
+  confirm_start_over, cross_check_stretches, downloaded, lane, mark, named_keys, open_at, open_file,
+  visit_stretches,
 }
 
 with test_tabs
@@ -28,14 +29,9 @@ fn open_kibeho() -> BrowserTab {
 
 const kibeho = "name=Route de Kibeho ref=DR 108 lanes=2"
 
-fn listed(tab: BrowserTab) -> List<Text> {
-  tab.click("Your labels")
-  stretches(tab)
-}
-
 test "her labels are listed, copied and downloaded after the guide's, even after a reload" {
   tab = open_kibeho()
-  expect listed(tab)
+  expect visit_stretches(tab)
     == ["0–500 m highway=unclassified {kibeho}", "500–800 m highway=track {kibeho}"]
   expect tab.texts(css("#stretch-1 dd"))
     == ["It means a minor road, and not an unknown one."]
@@ -65,21 +61,22 @@ test "a stretch that's corrected to match its neighbor is joined to it, and keep
   tab.type("What kind of way is it?", "Road")
   expect tab.texts(css(".preview p")) == ["0–800 m highway=unclassified {kibeho}"]
   tab.click("Save correction")
-  expect listed(tab) == ["0–800 m highway=unclassified {kibeho}"] and named_keys(tab).is_empty()
+  expect visit_stretches(tab) == ["0–800 m highway=unclassified {kibeho}"]
+    and named_keys(tab).is_empty()
 }
 
 test "her labels come and go with her line" {
   tab = open_kibeho()
-  labeled = listed(tab)
+  labeled = visit_stretches(tab)
   plain: List<Text> = ["0–500 m highway=unclassified", "500–800 m highway=track"]
   tab.click("The road")
   tab.click("Remove my line")
-  expect listed(tab) == plain and named_keys(tab).is_empty()
+  expect visit_stretches(tab) == plain and named_keys(tab).is_empty()
   tab.click("Undo")
-  expect listed(tab) == labeled and named_keys(tab) == ["highway"]
+  expect visit_stretches(tab) == labeled and named_keys(tab) == ["highway"]
   tab.click("The road")
   open_file(tab, "hello")
-  expect listed(tab) == labeled and named_keys(tab) == ["highway"]
+  expect visit_stretches(tab) == labeled and named_keys(tab) == ["highway"]
   tab.click("The road")
   open_file(tab, """
     <gpx><trk><name>Morning ride</name><trkseg>
@@ -88,17 +85,18 @@ test "her labels come and go with her line" {
       <trkpt lon="30.0645" lat="-1.9473"/>
     </trkseg></trk></gpx>
     """)
-  expect listed(tab) == plain and named_keys(tab).is_empty()
+  expect visit_stretches(tab) == plain and named_keys(tab).is_empty()
 }
 
 test "her download opens with the labels that its pieces share" {
   tab = open_kibeho()
   tab.click("Download my line")
   confirm_start_over(tab)
-  expect listed(tab) == ["0–1,000 m highway=road"]
+  expect visit_stretches(tab) == ["0–1,000 m highway=road"]
   tab.click("The road")
   open_file(tab, tab.downloads()[0].text())
-  expect listed(tab) == ["0–800 m highway=road {kibeho}"] and named_keys(tab) == ["highway"]
+  expect visit_stretches(tab) == ["0–800 m highway=road {kibeho}"]
+    and named_keys(tab) == ["highway"]
 }
 
 test "a line of several features keeps the labels that they all have" {
@@ -114,7 +112,7 @@ test "a line of several features keeps the labels that they all have" {
       line_string("[[30.0645,-1.95],[30.0645,-1.9473]]"),
     ),
   ]))
-  expect listed(tab) == ["0–800 m highway=road name=Mill Lane"]
+  expect visit_stretches(tab) == ["0–800 m highway=road name=Mill Lane"]
   expect named_keys(tab) == ["ref", "source"]
 }
 
@@ -131,12 +129,12 @@ fn open_odd_labels(letters: Size) -> BrowserTab {
 test "odd labels are kept just as they were, or else left off" {
   tab = open_odd_labels(256)
   labels = ["highway=road", `name=Chemin "du Marché" <b>`, "name:ar=طريق السوق", "width=3.50"]
-  expect listed(tab) == ["0–800 m {labels.join(" ")}"]
+  expect visit_stretches(tab) == ["0–800 m {labels.join(" ")}"]
   tab.click("Copy stretch 1")
   expect tab.copied() == labels.join("\n")
   expect named_keys(tab) == ["note", "oneway", "lit", "ref", "a=b", "description"]
   tab.reload()
-  expect listed(tab).size == 1 and named_keys(tab).size == 6
+  expect visit_stretches(tab).size == 1 and named_keys(tab).size == 6
   expect downloaded(tab) == [
     line_a_points
       + ` {"highway":"road","name":"Chemin \"du Marché\" <b>",`
@@ -148,7 +146,7 @@ test "the longest label is kept, and fits a phone" {
   set_time_limit(120s)
   tab = open_odd_labels(255)
   tab.resize(390, 800)
-  expect listed(tab)[0].ends_with("width=3.50 description={"m".repeat(255)}")
+  expect visit_stretches(tab)[0].ends_with("width=3.50 description={"m".repeat(255)}")
   for part in ["html", ".steps", ".stretch"] { expect not tab.overflows_horizontally(css(part)) }
   tab.click("Correct stretch 1")
   expect not tab.overflows_horizontally(css("dialog[open]"))
@@ -159,7 +157,7 @@ test "a key that's empty or too long is named, and fits a phone" {
   long = "k".repeat(300)
   tab = open_labeled(`{"": "a", ` + json.quote(long) + `: "b"}`)
   tab.resize(390, 800)
-  expect listed(tab) == ["0–800 m highway=road"] and named_keys(tab) == ["“”", long]
+  expect visit_stretches(tab) == ["0–800 m highway=road"] and named_keys(tab) == ["“”", long]
   for part in ["html", ".steps", ".download"] { expect not tab.overflows_horizontally(css(part)) }
 }
 
@@ -180,12 +178,12 @@ test "her surface isn't her answer, doesn't go under the trees, and doesn't spli
 
 test "the same labels in another order are another line, and one step to undo" {
   tab = open_labeled(`{"a": 1, "b": 2}`)
-  expect listed(tab) == ["0–800 m highway=road a=1 b=2"]
+  expect visit_stretches(tab) == ["0–800 m highway=road a=1 b=2"]
   tab.click("The road")
   open_file(tab, feature_of(`{"b": 2, "a": 1}`, line_string(line_a_points)))
-  expect listed(tab) == ["0–800 m highway=road b=2 a=1"]
+  expect visit_stretches(tab) == ["0–800 m highway=road b=2 a=1"]
   tab.click("Undo")
-  expect listed(tab) == ["0–800 m highway=road a=1 b=2"]
+  expect visit_stretches(tab) == ["0–800 m highway=road a=1 b=2"]
 }
 
 test "a line that was saved before labels were kept still opens, with none" {
@@ -204,21 +202,6 @@ test "a line that was saved before labels were kept still opens, with none" {
   expect downloaded(tab) == [line_a_points + ` {"highway":"track"}`] and named_keys(tab).is_empty()
 }
 
-// Each stretch's labels, which have to be the same in the list, the copied text and the download.
-fn labeled(tab: BrowserTab) -> List<Text> {
-  shown = listed(tab)
-  pieces = downloaded(tab)
-  expect pieces.size == shown.size
-  for i, piece in pieces {
-    labels = tab.texts(css("#stretch-{i + 1} code"))
-    tab.click("Copy stretch {i + 1}")
-    expect tab.copied() == labels.join("\n")
-    expect piece.ends_with(` {"` + labels.join(`","`).replace("=", `":"`) + `"}`)
-  }
-
-  shown
-}
-
 test "her bridge and its layer are left off a ford, a guess, a culvert and a hidden part" {
   tab = open_labeled(`{"bridge": "yes", "layer": "1"}`)
   tab.click("2. Hidden")
@@ -228,7 +211,7 @@ test "her bridge and its layer are left off a ford, a guess, a culvert and a hid
   mark(tab, "Guess", 200, 220)
   mark(tab, "Bridge", 300, 320)
   mark(tab, "Culvert", 600, 610)
-  expect labeled(tab) == [
+  expect cross_check_stretches(tab) == [
     "0–100 m highway=road bridge=yes layer=1",
     "100–120 m highway=road ford=yes",
     "120–200 m highway=road bridge=yes layer=1",
@@ -247,7 +230,7 @@ test "her ford is left off a bridge and a guess, but a layer that has no bridge 
   tab.click("4. Water")
   mark(tab, "Bridge", 100, 120)
   mark(tab, "Guess", 200, 220)
-  expect labeled(tab) == [
+  expect cross_check_stretches(tab) == [
     "0–100 m highway=road ford=yes layer=-1",
     "100–120 m highway=road bridge=yes layer=1",
     "120–200 m highway=road ford=yes layer=-1",
@@ -265,17 +248,17 @@ test "the fixme of her own download comes off where she can now see the surface"
   confirm_start_over(tab)
   open_file(tab, tab.downloads()[0].text())
   fixme = "fixme=not visible, line is a guess"
-  expect labeled(tab) == ["0–800 m highway=road {fixme}"]
+  expect cross_check_stretches(tab) == ["0–800 m highway=road {fixme}"]
   tab.click("1. Kind")
   mark(tab, "Road", 0, 800)
   tab.click("3. Surface")
   mark(tab, "Paved", 0, 500)
-  expect labeled(tab)
+  expect cross_check_stretches(tab)
     == ["0–500 m highway=unclassified surface=paved", "500–800 m highway=unclassified {fixme}"]
   expect named_keys(tab) == ["highway", "fixme"]
   tab.click("2. Hidden")
   mark(tab, "Trees", 400, 500)
-  expect labeled(tab)
+  expect cross_check_stretches(tab)
     == ["0–400 m highway=unclassified surface=paved", "400–800 m highway=unclassified {fixme}"]
 }
 
@@ -285,10 +268,10 @@ test "a ford settles her fixme about a crossing, but a surface doesn't, and nor 
   tab.click("3. Surface")
   mark(tab, "Paved", 0, 800)
   kept = "highway=road surface=paved fixme={note}"
-  expect labeled(tab) == ["0–800 m {kept}"] and named_keys(tab).is_empty()
+  expect cross_check_stretches(tab) == ["0–800 m {kept}"] and named_keys(tab).is_empty()
   tab.click("4. Water")
   mark(tab, "Ford", 100, 120)
   ford = "highway=road surface=paved ford=yes{if is_settled { "" } else { " fixme={note}" }}"
-  expect labeled(tab) == ["0–100 m {kept}", "100–120 m {ford}", "120–800 m {kept}"]
+  expect cross_check_stretches(tab) == ["0–100 m {kept}", "100–120 m {ford}", "120–800 m {kept}"]
   expect named_keys(tab).join(" ") == if is_settled { "fixme" } else { "" }
 }

@@ -6,7 +6,7 @@ import random { Rng }
 import test_tabs { BrowserTab, css }
 import ./rules/helpers { feature_of, line_string, meters_per_degree }
 import ./steps {
-  downloaded, fill_in, lane, mark, named_keys, open_at, open_file, stretches,
+  downloaded, fill_in, lane, mark, named_keys, open_at, open_file, visit_stretches,
   wait_for_warnings_to_go,
 }
 
@@ -258,8 +258,8 @@ fn expect_shown(tab: BrowserTab, road: [Meter], line: Line?) {
   }
 
   listed = listing(road, line)
-  tab.click("Your labels")
-  expect stretches(tab) == listed.map(part => "{part.extent()} {part.text.replace("\n", " ")}")
+  expect visit_stretches(tab)
+    == listed.map(part => "{part.extent()} {part.text.replace("\n", " ")}")
   guesses = listed.filter(
     part => road[part.from..part.to].map(labels)
       .any(text => text.contains("fixme") or text.contains("highway=road"))

@@ -3,7 +3,8 @@ import test_tabs { BrowserTab, css }
 import ./rules/helpers { feature_of, features_of, line_a_points, line_string }
 import ./steps {
   confirm_start_over, downloaded, lane, mark, messages, open_at, open_file, open_line_a,
-  open_line_a_answered, open_own_road, stretches, wait_for_warnings_to_go,
+  open_line_a_answered, open_own_road, stretches_on_screen, visit_stretches,
+  wait_for_warnings_to_go,
 }
 
 with test_tabs
@@ -47,13 +48,12 @@ test "opening a file doesn't count as typing that isn't saved" {
 
 test "removing her line keeps her answers and length, and is one step to undo" {
   tab = open_line_a_answered()
-  before = stretches(tab)
+  before = stretches_on_screen(tab)
   tab.click("The road")
   tab.click("Remove my line")
   expect tab.is_focused("Open my line")
   expect not has_line(tab) and tab.value("Length in meters") == "800"
-  tab.click("Your labels")
-  expect stretches(tab) == before and before.size == 6
+  expect visit_stretches(tab) == before and before.size == 6
   tab.click("The road")
   tab.type("Length in meters", "900")
   tab.press("tab")

@@ -1,6 +1,7 @@
 import test_tabs { css, open_tab, wait }
 import ./steps {
-  fill_in, lane, mark, messages, open_answered, open_at, open_own_road, span, stretches,
+  fill_in, lane, mark, messages, open_answered, open_at, open_own_road, span, stretches_on_screen,
+  visit_stretches,
 }
 
 with test_tabs
@@ -119,9 +120,9 @@ test "In plain view and No water need no distances to go on, and add nothing to 
   tab.click("No water")
   tab.click("Go on")
   expect messages(tab).is_empty()
-  expect stretches(tab) == ["0–2,400 m highway=track surface=unpaved"]
+  expect stretches_on_screen(tab) == ["0–2,400 m highway=track surface=unpaved"]
   tab.click("Undo")
-  expect stretches(tab) == ["0–2,400 m highway=track"]
+  expect stretches_on_screen(tab) == ["0–2,400 m highway=track"]
 }
 
 test "going on from In plain view with no distances leaves her trees where they are" {
@@ -133,8 +134,7 @@ test "going on from In plain view with no distances leaves her trees where they 
   tab.click("Go on")
   expect lane(tab, "sight") == ["Trees 580–740 m"] and span(tab) == "0 to 580"
   mark(tab, "Unpaved", 0, 800)
-  tab.click("Your labels")
-  expect stretches(tab)[1] == "580–740 m highway=track fixme=not visible, line is a guess"
+  expect visit_stretches(tab)[1] == "580–740 m highway=track fixme=not visible, line is a guess"
 }
 
 test "No water with one distance asks for the other, and then takes away a ford" {

@@ -1,11 +1,11 @@
 import test_tabs { css }
-import ./steps { mark, open_answered, open_at, stretches }
+import ./steps { mark, open_answered, open_at, stretches_on_screen, visit_stretches }
 
 with test_tabs
 
 test "the road is split where its labels change, and the hidden part has no surface" {
   tab = open_answered()
-  expect stretches(tab) == [
+  expect stretches_on_screen(tab) == [
     "0–300 m highway=unclassified surface=unpaved",
     "300–460 m highway=track surface=unpaved",
     "460–480 m highway=track surface=unpaved ford=yes",
@@ -44,8 +44,7 @@ test "a plain road is one stretch, with nothing to ask" {
   mark(tab, "Street", 0, 800)
   tab.click("3. Surface")
   mark(tab, "Paved", 0, 800)
-  tab.click("Your labels")
-  expect stretches(tab) == ["0–800 m highway=residential surface=paved"]
+  expect visit_stretches(tab) == ["0–800 m highway=residential surface=paved"]
   expect tab.is_visible("You could see everything, so there’s nothing to ask.")
 }
 
@@ -74,5 +73,5 @@ test "whatever hides a part, the strip and the labels agree that it has no surfa
   mark(tab, each("Trees", "Cloud", "Shadow"), 0, 800)
   tab.click("Your labels")
   expect tab.texts(css(".lane-surface .unseen")) == ["Hidden, so no surface"]
-  expect stretches(tab) == ["0–800 m highway=road fixme=not visible, line is a guess"]
+  expect stretches_on_screen(tab) == ["0–800 m highway=road fixme=not visible, line is a guess"]
 }

@@ -46,11 +46,32 @@ pub fn messages(tab: BrowserTab) -> List<Text> {
   tab.texts(css(".where .danger, .toast, #notices"))
 }
 
-// Each stretch in the last step, as its extent and then its labels.
-pub fn stretches(tab: BrowserTab) -> List<Text> {
+// Each stretch in the list, as its extent and then its labels. There are none at any other step.
+pub fn stretches_on_screen(tab: BrowserTab) -> List<Text> {
   List.filled_by(tab.count(css(".stretch")), i => {
     tab.texts(css("#stretch-{i + 1} h3, #stretch-{i + 1} code")).join(" ")
   })
+}
+
+// Goes to Your labels, and reads the list.
+pub fn visit_stretches(tab: BrowserTab) -> List<Text> {
+  tab.click("Your labels")
+  stretches_on_screen(tab)
+}
+
+// Goes to the list and reads it, and expects the same labels in the copied text and the download.
+pub fn cross_check_stretches(tab: BrowserTab) -> List<Text> {
+  shown = visit_stretches(tab)
+  pieces = downloaded(tab)
+  expect pieces.size == shown.size
+  for i, piece in pieces {
+    labels = tab.texts(css("#stretch-{i + 1} code"))
+    tab.click("Copy stretch {i + 1}")
+    expect tab.copied() == labels.join("\n")
+    expect piece.ends_with(` {"` + labels.join(`","`).replace("=", `":"`) + `"}`)
+  }
+
+  shown
 }
 
 pub fn open_file(tab: BrowserTab, contents: Str) {
