@@ -25,7 +25,7 @@ test "random clicking and typing breaks nothing" {
   tab.run_random_steps(60)
 }
 
-test "nor does it with her line open" {
+test "random clicking and typing breaks nothing with her line open" {
   set_time_limit(120s)
   open_line_a_answered().run_random_steps(60)
 }

@@ -43,7 +43,7 @@ test "no button drops an answer that she has filled in without a word" {
   expect_accounted_for(tab)
 }
 
-test "nor does a key, or another tab" {
+test "no key or other tab drops an answer that she has filled in without a word" {
   tab = open_filled_in()
   match each(0..3) {
     0 => tab.press_in("Mark it", "ctrl+z")
@@ -59,7 +59,7 @@ test "nor does a key, or another tab" {
   expect_accounted_for(tab)
 }
 
-test "nor is a change to a mark that she has opened dropped without a word" {
+test "a change to a mark that she has opened isn't dropped without a word" {
   tab = open_at("2. Hidden")
   mark(tab, "Trees", 580, 600)
   tab.click("Trees, 580–600 m")

@@ -178,7 +178,7 @@ test "she's told to check her answers when they land on another line" {
     == [check_answers, "Your answers past 500 m were dropped. Undo brings them back. ×"]
 }
 
-test "so she is if she answered with no line open, but not if the file is refused" {
+test "she's told to check answers that she gave with no line open, unless the file is refused" {
   tab = open_own_road(800)
   tab.click("1. Kind")
   mark(tab, "Track", 0, 300)

@@ -97,7 +97,7 @@ test "no swipe that scrolls changes what she has filled in, wherever on the stri
   expect tab.value("Stops at") == "790"
 }
 
-test "nor does a finger that lands on the strip while the page is scrolling" {
+test "a finger that lands on the strip while the page is scrolling changes nothing" {
   set_time_limit(120s)
   tab = pick_trees()
   before = picked(tab)

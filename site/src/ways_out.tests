@@ -1,6 +1,9 @@
-// However she has filled in an answer, she has a way out of it, and it costs her no earlier mark.
+// Going on, and then Clear. However she has filled in an answer, she has a way out of it, and it
+// costs her no earlier mark.
 import test_tabs { BrowserTab, css, wait }
-import ./steps { fill_in, lane, mark, messages, open_at, span }
+import ./steps {
+  fill_in, lane, mark, messages, open_at, open_own_road, span, stretches_on_screen, visit_stretches,
+}
 
 with test_tabs
 
@@ -36,6 +39,81 @@ fn enter(tab: BrowserTab, typed: Typed) {
 
 fn expect_only_earlier_mark(tab: BrowserTab, asked: Asked) {
   expect lane(tab, asked.lane) == ["{asked.marked} 100–200 m"]
+}
+
+test "going on marks an answer that was picked, or stays if it can't" {
+  tab = open_at("1. Kind")
+  fill_in(tab, "Path", 500, 100)
+  tab.click("Mark it and go on")
+  expect tab.is_visible("What kind of way is it?")
+  tab.type("Stops at", "600")
+  tab.click("Mark it and go on")
+  expect tab.is_visible("Does it vanish anywhere?") and span(tab) == " to "
+  expect lane(tab, "way") == ["Path 500–600 m"]
+}
+
+test "a double click doesn't skip the question about what's hidden" {
+  tab = open_at("1. Kind")
+  tab.double_click("Go on")
+  expect tab.is_visible("Does it vanish anywhere?")
+}
+
+test "going on by a tab doesn't drop her hidden part without a word" {
+  tab = open_at("2. Hidden")
+  fill_in(tab, "Trees", 580, 740)
+  tab.click("3. Surface")
+  expect tab.has_text(css("body"), "Trees, 580–740 m wasn’t marked.")
+}
+
+test "going on doesn't drop a part that she picked, but gave no answer for, without a word" {
+  tab = open_at("2. Hidden")
+  tab.type("Starts at", "580")
+  tab.type("Stops at", "740")
+  tab.click("Go on")
+  expect tab.has_text(css("body"), "580–740 m wasn’t marked.")
+}
+
+test "In plain view and No water need no distances to go on, and add nothing to undo" {
+  tab = open_own_road(2400)
+  tab.click("1. Kind")
+  mark(tab, "Track", 0, 2400)
+  tab.click("Go on")
+  tab.click("In plain view")
+  tab.click("Go on")
+  expect tab.is_visible("What is the surface?")
+  mark(tab, "Unpaved", 0, 2400)
+  tab.click("Go on")
+  tab.click("No water")
+  tab.click("Go on")
+  expect messages(tab).is_empty()
+  expect stretches_on_screen(tab) == ["0–2,400 m highway=track surface=unpaved"]
+  tab.click("Undo")
+  expect stretches_on_screen(tab) == ["0–2,400 m highway=track"]
+}
+
+test "going on from In plain view with no distances leaves her trees where they are" {
+  tab = open_at("1. Kind")
+  mark(tab, "Track", 0, 800)
+  tab.click("Go on")
+  mark(tab, "Trees", 580, 740)
+  tab.click("In plain view")
+  tab.click("Go on")
+  expect lane(tab, "sight") == ["Trees 580–740 m"] and span(tab) == "0 to 580"
+  mark(tab, "Unpaved", 0, 800)
+  expect visit_stretches(tab)[1] == "580–740 m highway=track fixme=not visible, line is a guess"
+}
+
+test "No water with one distance asks for the other, and then takes away a ford" {
+  tab = open_at("4. Water")
+  mark(tab, "Ford", 460, 480)
+  tab.click("No water")
+  tab.type("Starts at", "460")
+  tab.click("Mark it and go on")
+  expect tab.is_visible("Does it cross any water?")
+  expect messages(tab) == ["Say where it starts and stops, in whole meters."]
+  tab.type("Stops at", "480")
+  tab.click("Mark it and go on")
+  expect lane(tab, "water").is_empty() and tab.is_visible("1 stretch to label")
 }
 
 type Exit = button | tab | reload
@@ -104,6 +182,18 @@ test "Mark it still needs distances, and so does a mark that she has opened" {
   tab.click(if is_opened { "Mark it and go on" } else { "Mark it" })
   expect messages(tab) == ["Say where it starts and stops, in whole meters."]
   expect_only_earlier_mark(tab, :water)
+}
+
+test "Clear unpicks an answer, and puts back the distances that were offered" {
+  tab = open_at("2. Hidden")
+  mark(tab, "Trees", 580, 740)
+  tab.click("3. Surface")
+  fill_in(tab, "Paved", 100, 200)
+  tab.click("Clear")
+  expect not tab.is_checked(css("input[aria-label=Paved]")) and span(tab) == "0 to 580"
+  expect not tab.is_visible("Clear")
+  tab.click("Go on")
+  expect messages(tab).is_empty() and lane(tab, "surface").is_empty()
 }
 
 fn expect_cleared(tab: BrowserTab, asked: Asked) {

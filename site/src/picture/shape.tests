@@ -32,7 +32,7 @@ test "far from the equator a square is still square, and a straight line still f
   expect drawn(tab, ".part") == [expected]
 }
 
-test "it shows her stretches, which one is a guess, and the part that she's picking" {
+test "the shape shows her stretches, which one is a guess, and the part that she's picking" {
   tab = open_line_a_answered()
   expect tab.count(css(".shape .part")) == 6 and tab.count(css(".shape .joint")) == 5
   expect drawn(tab, ".guessed") == ["226.0,169.3 226.0,130.9"]

@@ -3,17 +3,17 @@ test "the word is on the side that's away from the middle, if that's clear" {
   expect middle([(34.0, 100.0), (226.0, 100.0)]) == (34.0, 82.0)
 }
 
-test "otherwise it goes to the other side, or else to the right" {
+test "where her line is in its way, the word goes to the other side, or else to the right" {
   expect middle([(130.0, 100.0), (130.0, 34.0)]) == (130.0, 118.0)
   expect middle([(130.0, 100.0), (130.0, 34.0), (130.0, 266.0)]) == (159.0, 100.0)
 }
 
-test "it keeps inside the drawing, and off the north arrow" {
+test "the word keeps inside the drawing, and off the north arrow" {
   expect middle([(226.0, 100.0), (226.0, 34.0), (226.0, 266.0)]) == (197.0, 100.0)
   expect middle([(226.0, 34.0), (34.0, 34.0)]) == (226.0, 52.0)
 }
 
-test "it's moved in from the edge, if that's the only room" {
+test "the word is moved in from the edge, if that's the only room" {
   expect middle([(34.0, 224.0), (173.0, 100.0), (35.0, 262.0)]) == (18.0, 194.0)
 }
 

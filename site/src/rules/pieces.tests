@@ -52,8 +52,9 @@ fn wandering(steps: [(Step, Step)]) -> Line {
   line_of(points)
 }
 
-// The ticket's rule for a split, in a plain walk along her points. If the point is added, this
-// also gives how many of hers come before it.
+// A split is at the first of her points whose distance rounds to its meter, or else at a point
+// that's added in proportion. For an added one, this also gives how many of hers come before it.
+// It's a plain walk that shares no code with line.stet, so that one slip can't change both.
 fn split_point(points: [Place], meter: Int) -> (Pair, Int?) {
   var distances: List<F64> = [0.0]
   for i in 1..points.size {
