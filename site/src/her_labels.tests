@@ -3,8 +3,8 @@ import json
 import test_tabs { BrowserTab, css }
 import ./rules/helpers { feature_of, features_of, line_a_points, line_string }
 import ./steps {
-  confirm_start_over, cross_check_stretches, downloaded, lane, mark, named_keys, open_at, open_file,
-  visit_stretches,
+  confirm_start_over, cross_check_stretches, downloaded, lane, mark, messages, named_keys, open_at,
+  open_file, stretches_on_screen, visit_stretches,
 }
 
 with test_tabs
@@ -274,4 +274,66 @@ test "a ford settles her fixme about a crossing, but a surface doesn't, and nor 
   ford = "highway=road surface=paved ford=yes{if is_settled { "" } else { " fixme={note}" }}"
   expect cross_check_stretches(tab) == ["0–100 m {kept}", "100–120 m {ford}", "120–800 m {kept}"]
   expect named_keys(tab).join(" ") == if is_settled { "fixme" } else { "" }
+}
+
+test "a bridge that's kept takes her layer off a ford even if it says no, and one that's lost doesn't" {
+  tab = open_labeled(`{"bridge": "no", "layer": "-1"}`)
+  tab.click("4. Water")
+  mark(tab, "Ford", 100, 120)
+  expect cross_check_stretches(tab) == [
+    "0–100 m highway=road bridge=no layer=-1",
+    "100–120 m highway=road ford=yes",
+    "120–800 m highway=road bridge=no layer=-1",
+  ]
+  expect named_keys(tab) == ["bridge", "layer"]
+  tab.click("The road")
+  open_file(tab, features_of([
+    feature_of(`{"bridge": "yes", "layer": "-1"}`, line_string("[[30.06,-1.95],[30.0645,-1.95]]")),
+    feature_of(`{"layer": "-1"}`, line_string("[[30.0645,-1.95],[30.0645,-1.9473]]")),
+  ]))
+  expect messages(tab).is_empty()
+  expect cross_check_stretches(tab) == [
+    "0–100 m highway=road layer=-1",
+    "100–120 m highway=road ford=yes layer=-1",
+    "120–800 m highway=road layer=-1",
+  ]
+  expect named_keys(tab) == ["bridge"]
+}
+
+fn correct_first_to_ford(tab: BrowserTab) {
+  tab.click("Correct stretch 1")
+  tab.type("Does it cross any water?", "Ford")
+  expect tab.texts(css(".preview p")) == ["0–300 m highway=track ford=yes"]
+}
+
+test "a correction to a ford takes off her bridge once it's saved, and not if she clicks outside" {
+  set_time_limit(120s)
+  tab = open_labeled(`{"bridge": "yes", "layer": "1"}`)
+  tab.click("1. Kind")
+  mark(tab, "Track", 0, 300)
+  tab.click("Your labels")
+  correct_first_to_ford(tab)
+  tab.point_at(css("dialog[open]"), -20.0, 20.0)
+  tab.pointer_down()
+  tab.pointer_up()
+  expect tab.count(css("dialog[open]")) == 0 and messages(tab).is_empty()
+  second = "300–800 m highway=road bridge=yes layer=1"
+  expect stretches_on_screen(tab) == ["0–300 m highway=track bridge=yes layer=1", second]
+  expect named_keys(tab).is_empty()
+  correct_first_to_ford(tab)
+  tab.click("Save correction")
+  expect stretches_on_screen(tab) == ["0–300 m highway=track ford=yes", second]
+  expect named_keys(tab) == ["bridge", "layer"]
+}
+
+test "where she can't tell the surface, her line's comes back, and someone local is still asked" {
+  tab = open_labeled(`{"surface": "paved"}`)
+  tab.click("3. Surface")
+  mark(tab, "Unpaved", 0, 800)
+  mark(tab, "Can’t tell", 0, 300)
+  expect cross_check_stretches(tab)
+    == ["0–300 m highway=road surface=paved", "300–800 m highway=road surface=unpaved"]
+  expect named_keys(tab) == ["surface"]
+  expect tab.texts(css(".local li")).filter(asked => asked.contains("surface"))
+    == ["0–300 m near -1.95000, 30.06135 I couldn’t tell the surface. Is it paved?"]
 }

@@ -245,3 +245,27 @@ test "no mark moves onto other points without a warning, and there's no warning 
     wait_for_warnings_to_go()
   }
 }
+
+test "Undo and Redo move her trees from one line to the other, with no warning" {
+  tab = open_line_a()
+  tab.click("2. Hidden")
+  mark(tab, "Trees", 0, 100)
+  tab.click("The road")
+  open_file(tab, line_string(line_a_reversed))
+  tab.click("Dismiss")
+  hidden = ` {"highway":"road","fixme":"not visible, line is a guess"}`
+  for (button, points) in [
+    ("Undo", "[[30.06,-1.95],[30.0608998,-1.95]]"),
+    ("Redo", "[[30.0645,-1.9473],[30.0645,-1.9481993]]"),
+  ] {
+    tab.click(button)
+    expect messages(tab).is_empty() and downloaded(tab)[0] == points + hidden
+  }
+}
+
+test "a line that's in a GeometryCollection isn't opened" {
+  tab = open_at("My road")
+  open_file(tab, `{"type":"GeometryCollection","geometries":[` + line_string(line_a_points) + "]}")
+  expect messages(tab) == ["traced wasn’t opened. It has no line in it. ×"]
+  expect length(tab) == "1,000 m"
+}

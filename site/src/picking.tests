@@ -145,3 +145,18 @@ test "a handle that's dragged into the other stops a meter short of it" {
   expect span(tab) == expected
   expect "{tab.value("Start handle")} to {tab.value("Stop handle")}" == expected
 }
+
+test "a drag along a lane picks a span, and the arrow keys then move each handle by a meter" {
+  set_time_limit(120s)
+  tab = open_at("4. Water")
+  water = css(".lane-water .drag-area")
+  tab.point_at(water, pixel(tab, 460), 5.0)
+  tab.pointer_down()
+  tab.point_at(water, pixel(tab, 480), 5.0)
+  tab.pointer_up()
+  expect span(tab) == "460 to 480"
+  tab.press_in("Stop handle", "left")
+  expect span(tab) == "460 to 479"
+  for _ in 0..30 { tab.press_in("Start handle", "right") }
+  expect span(tab) == "478 to 479"
+}

@@ -75,3 +75,54 @@ test "whatever hides a part, the strip and the labels agree that it has no surfa
   expect tab.texts(css(".lane-surface .unseen")) == ["Hidden, so no surface"]
   expect stretches_on_screen(tab) == ["0–800 m highway=road fixme=not visible, line is a guess"]
 }
+
+// README.md shows this example, so change the two together.
+test "Mill Lane goes from what she types to the labels that she copies" {
+  tab = open_at("My road")
+  tab.type("Name", "Mill Lane")
+  tab.type("Length in meters", "1200")
+  tab.type("Landmark at the start", "the school")
+  tab.type("Landmark at the end", "the mill")
+  tab.click("Start labeling")
+  mark(tab, "Road", 0, 500)
+  mark(tab, "Track", 500, 1200)
+  tab.click("Go on")
+  mark(tab, "Trees", 900, 1200)
+  tab.click("Go on")
+  mark(tab, "Unpaved", 0, 1200)
+  tab.click("Go on")
+  mark(tab, "Ford", 640, 660)
+  tab.click("Go on")
+  tab.click("Copy all stretches")
+  expect tab.copied() == """
+    Labels for Mill Lane. Distances are from the school, going toward the mill.
+
+    Stretch 1: 0–500 m
+    highway=unclassified
+    surface=unpaved
+
+    Stretch 2: 500–640 m
+    highway=track
+    surface=unpaved
+
+    Stretch 3: 640–660 m
+    highway=track
+    surface=unpaved
+    ford=yes
+
+    Stretch 4: 660–900 m
+    highway=track
+    surface=unpaved
+
+    Stretch 5: 900–1,200 m
+    highway=track
+    fixme=not visible, line is a guess
+    """
+  tab.click("Copy the questions")
+  expect tab.copied() == """
+    Questions about Mill Lane. Distances are from the school, going toward the mill.
+
+    1. At 640–660 m: Can vehicles use the ford after rain? In which months is it too deep?
+    2. At 900–1,200 m: I couldn’t see this part. Does the way go through, and what is its surface?
+    """
+}

@@ -139,3 +139,15 @@ test "a finger that wavers sideways before it scrolls, or is interrupted, is tak
   tab.cancel_touch()
   expect picked(tab) == before
 }
+
+test "a tap by a second finger is taken back if the first is then interrupted" {
+  set_time_limit(120s)
+  tab = pick_trees()
+  before = picked(tab)
+  tab.finger_down(track(), 100.0, 12.0)
+  tab.finger_down(track(), 140.0, 12.0, finger: 2)
+  tab.finger_up(finger: 2)
+  expect picked(tab) != before
+  tab.cancel_touch()
+  expect picked(tab) == before
+}

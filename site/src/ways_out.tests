@@ -228,3 +228,20 @@ test "Clear takes back whatever she has filled in, and nothing else" {
   tab.click("Undo")
   expect lane(tab, asked.lane).is_empty() and messages(tab).is_empty()
 }
+
+test "Clear offers the same part again, Cancel offers the first, and only Undo warns her" {
+  tab = open_at("1. Kind")
+  mark(tab, "Track", 300, 400)
+  expect span(tab) == "400 to 800"
+  pick(tab, "Path")
+  tab.click("Clear")
+  expect span(tab) == "400 to 800"
+  tab.click("Track, 300–400 m")
+  tab.type("Stops at", "500")
+  tab.click("Cancel")
+  expect span(tab) == "0 to 300" and messages(tab).is_empty()
+  pick(tab, "Path")
+  tab.click("Undo")
+  expect messages(tab) == ["Path, 0–300 m wasn’t marked. ×"]
+  expect lane(tab, "way").is_empty() and span(tab) == "0 to 800"
+}
