@@ -2,6 +2,8 @@
 import ./answers { Seen }
 import ./guide { Label }
 import ./her_labels { HerLabels }
+import ./labeling_spec { gives, value_at }
+import ./left_off
 
 // Each key has one value, and two of these are equal if they have the same labels in any order.
 pub type Labels = Map<Text, Text>
@@ -15,64 +17,11 @@ pub fn Labeling.reason(self, key: Str) -> Text {
 
 pub fn Labeling.texts(self) -> List<Text> { @labels.map((key, value) => "{key}={value}") }
 
-// A key has the guide's value. Failing that it has hers, if it may go there.
-spec fn value_at(seen: Seen, hers: HerLabels, key: Text) -> Text? {
-  if guide.labels(seen).last_where(label => label.key == key) is some(label) { return label.value }
-  if is_left_off(seen, hers, key) { none } else { hers.kept.get(key) }
-}
-
-spec fn is_left_off(seen: Seen, hers: HerLabels, key: Text) -> Bool {
-  is_hidden = seen.sight != :clear
-  is_crossing = seen.water is :bridge | :ford | :culvert | :unsure
-  fixme = hers.kept.get("fixme")
-  says_hidden = fixme == "not visible, line is a guess"
-    or fixme == "not visible, line and water crossing are guesses"
-  is_guides = says_hidden or fixme == "water crossing, type unknown"
-  (key == "surface" and is_hidden)
-    or ((key == "bridge" or key == "ford") and (is_hidden or is_crossing))
-    or (key == "layer" and hers.kept.has("bridge") and (is_hidden or is_crossing))
-    or (key == "fixme" and not is_hidden and is_guides and seen.water is :bridge | :ford | :culvert)
-    or (key == "fixme" and not is_hidden and says_hidden and seen.surface is :paved | :unpaved)
-}
-
-pub spec fn gives(seen: Seen, hers: HerLabels, labels: Labels) -> Bool {
-  every key: Text { labels.get(key) == value_at(seen, hers, key) }
-}
-
-// How the labels at one spot differ from her line's. `withheld` has the keys that it goes without.
-pub data Changes { added: List<Label>, withheld: List<Text> }
-
-const doubted_keys: List<Text> = ["surface", "bridge", "ford", "layer", "fixme"]
-
-// Whether her answers at one spot overrule what her line had for this key.
-fn is_overruled(key: Str, seen: Seen, hers: HerLabels) -> Bool {
-  is_plain_road = seen.sight == :clear and seen.water == :dry
-  match key {
-    "surface" => seen.sight != :clear
-    "bridge" | "ford" => not is_plain_road
-    // Without a bridge, her layer is about something else, such as a tunnel.
-    "layer" => not is_plain_road and hers.kept.has("bridge")
-    "fixme" => hers.kept.get(key) is some(note) and is_settled(note, seen)
-    else => false
-  }
-}
-
-// Whether this is a fixme of the guide's, from an earlier download, that she can now clear.
-fn is_settled(note: Str, seen: Seen) -> Bool {
-  if seen.sight != :clear { return false }
-  knows_crossing = seen.water is :bridge | :ford | :culvert
-  if note == Label.guessed_crossing.value { return knows_crossing }
-  (note == Label.guessed_line.value or note == Label.guessed_both.value)
-    and (knows_crossing or seen.surface != :unsure)
-}
-
-fn is_withheld(key: Str, seen: Seen, hers: HerLabels) -> Bool {
-  claim result == (hers.kept.has(key) and value_at(seen, hers, key) is none)
-
-  hers.kept.has(key)
-    and is_overruled(key, seen, hers)
-    and guide.labels(seen).all(label => label.key != key)
-}
+// How the labels at one spot differ from her line's: the guide's that are new, and her keys that
+// are left off. Neighbors are joined by comparing these, which is right because two spots have the
+// same labels just if they have the same Changes. Comparing the guide's labels wouldn't do, since
+// hers can make two spots alike, and comparing all the labels is slow if she has many.
+pub data Changes { added: List<Label>, left_off: List<Text> }
 
 fn is_added(label: Label, seen: Seen, hers: HerLabels) -> Bool {
   guide.labels(seen).has(label) and hers.kept.get(label.key) != label.value
@@ -85,19 +34,19 @@ pub fn changes_at(seen: Seen, hers: HerLabels) -> Changes {
   }
 
   claim every key: Text {
-    result.withheld.has(key) == (hers.kept.has(key) and value_at(seen, hers, key) is none)
+    result.left_off.has(key) == (hers.kept.has(key) and value_at(seen, hers, key) is none)
   }
 
   Changes {
     added: Label.all.filter(label => is_added(label, seen, hers)),
-    withheld: doubted_keys.filter(key => is_withheld(key, seen, hers)),
+    left_off: left_off.keys_at(seen, hers),
   }
 }
 
 // The guide's labels come first, and then hers in the file's order.
-fn combined(given: [Label], withheld: [Text], hers: HerLabels) -> Labels {
+fn combined(given: [Label], left_off: [Text], hers: HerLabels) -> Labels {
   claim every key: Text {
-    result.get(key) == combined_value(given, withheld, hers, key)
+    result.get(key) == combined_value(given, left_off, hers, key)
   }
 
   var labels = Labels()
@@ -113,11 +62,11 @@ fn combined(given: [Label], withheld: [Text], hers: HerLabels) -> Labels {
         == if _rest.has(other) {
           guides_value(given, other)
         } else {
-          combined_value(given, withheld, hers, other)
+          combined_value(given, left_off, hers, other)
         }
     }
 
-    if not labels.has(key) and not withheld.has(key) { labels[key] = value }
+    if not labels.has(key) and not left_off.has(key) { labels[key] = value }
   }
 
   labels
@@ -142,33 +91,35 @@ pub fn Labeling.new(answers: [Seen], changes: Changes, hers: HerLabels) -> Label
   prove every label in changes.added { from_guide.has(label) }
   prove every seen in answers {
     every key: Text {
-      combined_value(from_guide, changes.withheld, hers, key) == value_at(seen, hers, key)
+      combined_value(from_guide, changes.left_off, hers, key) == value_at(seen, hers, key)
     }
   } by {
     shared_is_enough(seen, from_guide, hers, key)
   }
 
   Labeling {
-    labels: combined(from_guide, changes.withheld, hers),
+    labels: combined(from_guide, changes.left_off, hers),
     from_guide,
     is_guess: answers.any(seen => guide.is_guess(guide.labels(seen))),
   }
 }
 
+// Nothing below runs. It's what the prover needs for the claims above and in stretches.stet.
+
 spec fn guides_value(given: [Label], key: Text) -> Text? {
   (try given.last_where(label => label.key == key)).value
 }
 
-spec fn combined_value(given: [Label], withheld: [Text], hers: HerLabels, key: Text) -> Text? {
+spec fn combined_value(given: [Label], left_off: [Text], hers: HerLabels, key: Text) -> Text? {
   if guides_value(given, key) is some(value) { return value }
-  if withheld.has(key) { none } else { hers.kept.get(key) }
+  if left_off.has(key) { none } else { hers.kept.get(key) }
 }
 
 // Where the guide gives a label to only part of a stretch, it's one of hers too.
 proof fn shared_is_enough(seen: Seen, shared: [Label], hers: HerLabels, key: Text) {
   require every label in shared { guide.labels(seen).has(label) }
   require every label in changes_at(seen, hers).added { shared.has(label) }
-  claim combined_value(shared, changes_at(seen, hers).withheld, hers, key)
+  claim combined_value(shared, changes_at(seen, hers).left_off, hers, key)
     == value_at(seen, hers, key)
 
   if shared.last_where(label => label.key == key) is none
@@ -184,6 +135,7 @@ proof fn guide_stands(seen: Seen, hers: HerLabels, label: Label) {
   }
 }
 
+// This is why no two neighbors are left with the same labels.
 pub proof fn same_labels_are_same_changes(
   first: Seen,
   second: Seen,
@@ -212,35 +164,6 @@ pub proof fn same_labels_are_same_changes(
       label => is_added(label, second, hers),
     )
     prove changes_at(first, hers).added == changes_at(second, hers).added
-    filter_same(
-      doubted_keys,
-      key => is_withheld(key, first, hers),
-      key => is_withheld(key, second, hers),
-    )
+    left_off.order_is_fixed(first, second, hers)
   }
-}
-
-pub spec fn lacks_ground(labels: Labels) -> Bool {
-  not (labels.has("surface") or labels.has("bridge") or labels.has("ford"))
-}
-
-pub spec fn is_true_to_crossing(seen: Seen, labels: Labels) -> Bool {
-  seen.water == :dry
-    or (labels.has("bridge") == (seen.sight == :clear and seen.water == :bridge)
-      and labels.has("ford") == (seen.sight == :clear and seen.water == :ford))
-}
-
-pub spec fn doubts_what_she_saw(seen: Seen, labels: Labels) -> Bool {
-  saw_crossing = seen.sight == :clear and seen.water != :dry and seen.water != :unsure
-  saw_road = saw_crossing or (seen.sight == :clear and seen.surface != :unsure)
-  fixme = labels.get("fixme")
-  (saw_road and (fixme == Label.guessed_line.value or fixme == Label.guessed_both.value))
-    or (saw_crossing and fixme == Label.guessed_crossing.value)
-}
-
-pub proof fn agrees_with_her(seen: Seen, hers: HerLabels, labels: Labels) {
-  require gives(seen, hers, labels)
-  claim seen.sight == :clear or lacks_ground(labels)
-  claim is_true_to_crossing(seen, labels)
-  claim not doubts_what_she_saw(seen, labels)
 }

@@ -1,6 +1,7 @@
 // Splits the road wherever its labels change, and finds which of her line's labels that alters.
 import ./her_labels { HerLabels, Property }
-import ./labeling { Changes, Labeling, changes_at, doubts_what_she_saw, gives, is_true_to_crossing }
+import ./labeling { Changes, Labeling, changes_at }
+import ./labeling_spec { denies_what_she_saw, gives, is_true_to_crossing, lacks_ground }
 import ./runs { Run }
 import ./survey { Survey }
 
@@ -47,10 +48,10 @@ pub fn of(survey: Survey, hers: HerLabels) -> List<Stretch> {
     }
   }
 
-  // None of the page's own warnings is left on a part where she has seen what it doubts.
+  // None of the page's own warnings is left on a part where she has seen what it's about.
   claim every stretch in result {
     every meter in stretch.from..stretch.to {
-      survey.seen.at(meter) is some(seen) and not doubts_what_she_saw(seen, stretch.value.labels)
+      survey.seen.at(meter) is some(seen) and not denies_what_she_saw(seen, stretch.value.labels)
     }
   }
 
@@ -70,7 +71,8 @@ pub fn of(survey: Survey, hers: HerLabels) -> List<Stretch> {
     invariant every j in 0..i {
       found[j].from == joined.all[j].from
         and found[j].to == joined.all[j].to
-        and is_right(found[j], survey, hers)
+        and has_labels_of_each_meter(found[j], survey, hers)
+        and found[j].value.is_guess == has_guessed_meter(found[j], survey)
     }
 
     found.push(stretch_over(run, survey, hers))
@@ -94,27 +96,19 @@ pub fn of(survey: Survey, hers: HerLabels) -> List<Stretch> {
   prove every stretch in found {
     every meter in stretch.from..stretch.to {
       survey.seen.at(meter) is some(seen)
-        and (seen.sight == :clear or labeling.lacks_ground(stretch.value.labels))
+        and (seen.sight == :clear or lacks_ground(stretch.value.labels))
         and is_true_to_crossing(seen, stretch.value.labels)
-        and not doubts_what_she_saw(seen, stretch.value.labels)
+        and not denies_what_she_saw(seen, stretch.value.labels)
     }
   } by {
     if survey.seen.at(meter) is some(seen) {
-      labeling.agrees_with_her(seen, hers, stretch.value.labels)
+      labeling_spec.hidden_lacks_ground(seen, hers, stretch.value.labels)
+      labeling_spec.crossing_is_as_marked(seen, hers, stretch.value.labels)
+      labeling_spec.no_fixme_denies_what_she_saw(seen, hers, stretch.value.labels)
     }
   }
 
   found
-}
-
-spec fn is_right(stretch: Stretch, survey: Survey, hers: HerLabels) -> Bool {
-  (every meter in stretch.from..stretch.to {
-    survey.seen.at(meter) is some(seen) and gives(seen, hers, stretch.value.labels)
-  })
-    and stretch.value.is_guess == any meter in stretch.from..stretch.to {
-      survey.seen.at(meter) is some(seen)
-        and (seen.sight != :clear or seen.way == :unsure or seen.water == :unsure)
-    }
 }
 
 fn stretch_over(run: Run<Changes>, survey: Survey, hers: HerLabels) -> Stretch {
@@ -122,7 +116,9 @@ fn stretch_over(run: Run<Changes>, survey: Survey, hers: HerLabels) -> Stretch {
     survey.seen.at(meter) is some(seen) and changes_at(seen, hers) == run.value
   }
 
-  claim result.from == run.from and result.to == run.to and is_right(result, survey, hers)
+  claim result.from == run.from and result.to == run.to
+  claim has_labels_of_each_meter(result, survey, hers)
+  claim result.value.is_guess == has_guessed_meter(result, survey)
 
   answers = survey.seen.values_between(run.from, run.to)
   Stretch { from: run.from, to: run.to, value: Labeling(answers, run.value, hers) }
@@ -137,6 +133,21 @@ pub fn changed_keys(listed: [Stretch], hers: HerLabels) -> List<Text> {
   hers.had
     .filter(had => had.value is none or listed.any(it => it.value.labels.get(had.key) != had.value))
     .map(had => had.key)
+}
+
+// Nothing below runs.
+
+spec fn has_labels_of_each_meter(stretch: Stretch, survey: Survey, hers: HerLabels) -> Bool {
+  every meter in stretch.from..stretch.to {
+    survey.seen.at(meter) is some(seen) and gives(seen, hers, stretch.value.labels)
+  }
+}
+
+spec fn has_guessed_meter(stretch: Stretch, survey: Survey) -> Bool {
+  any meter in stretch.from..stretch.to {
+    survey.seen.at(meter) is some(seen)
+      and (seen.sight != :clear or seen.way == :unsure or seen.water == :unsure)
+  }
 }
 
 spec fn is_on_every(listed: [Stretch], property: Property) -> Bool {
