@@ -79,7 +79,7 @@ pub fn turn_to(next: Sheet) {
 }
 
 pub fn start_over() {
-  interview.dismiss_draft()
+  interview.drop_draft_quietly()
   blank = @sheet.blank_road()
   if change(it => it = blank) { interview.go_to(:start) }
 }
@@ -119,12 +119,12 @@ fn save(changed: Road) -> ignorable Bool {
     )
   }
 
-  interview.clear_draft()
+  interview.drop_draft_with_warning()
   is_accepted
 }
 
 // After another tab has saved, an undo or an opened mark could erase its work.
 fn forget_past(changed: Sheet) {
   @histories[Int(changed)].clear()
-  if changed == @sheet { interview.clear_draft() }
+  if changed == @sheet { interview.drop_draft_with_warning() }
 }

@@ -4,13 +4,13 @@ import ./steps { fill_in, lane, mark, messages, span }
 
 with test_tabs
 
-type Entry = nothing | whole | backward | plain | opened
+type DraftKind = nothing | whole | backward | plain | opened
 
-fn open_with(entry: Entry, browser: Str) -> BrowserTab {
+fn open_with(kind: DraftKind, browser: Str) -> BrowserTab {
   tab = open_tab("/", browser: browser)
   tab.click("2. Hidden")
   mark(tab, "Cloud", 0, 100)
-  match entry {
+  match kind {
     :nothing => {}
     :whole => fill_in(tab, "Trees", 580, 740)
     :backward => fill_in(tab, "Trees", 740, 580)
@@ -34,8 +34,8 @@ fn outcome(tab: BrowserTab) -> List<Text> {
 
 test "a double click on any of an answer's buttons does just what one click does" {
   set_time_limit(120s)
-  entry = Entry.all[each(0..Entry.all.size)]
-  (once, twice) = (open_with(entry, "once"), open_with(entry, "twice"))
+  kind = DraftKind.all[each(0..DraftKind.all.size)]
+  (once, twice) = (open_with(kind, "once"), open_with(kind, "twice"))
   buttons = once.texts(css(".where button"))
   button = buttons[each(0..buttons.size)]
   once.click(button)

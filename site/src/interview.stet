@@ -1,4 +1,4 @@
-// Which question she's at, and the answer that she's filling in.
+// Which question she's at, and her draft: the answer that she's filling in, and hasn't marked yet.
 import ./desk
 import ./losses { warn }
 import ./rules/answers { Answer, Topic }
@@ -15,15 +15,15 @@ pub const steps: List<Step> = [
 ]
 
 pub var step = Step.start
-pub var entry = Draft {}
+pub var draft = Draft {}
 
-// The entry as it was given to her. If the two differ, she has done work that isn't marked yet.
+// The draft as it was given to her. If the two differ, she has done work that isn't marked yet.
 var given = Draft {}
 
-pub live is_filled_in = @entry != @given
-live is_unmarked = @is_filled_in and not @entry.is_nothing_to_mark()
+pub live is_filled_in = @draft != @given
+live is_unmarked = @is_filled_in and not @draft.is_nothing_to_mark()
 
-task keep_entry {
+task keep_draft {
   run while @is_unmarked
 
   losses.ask_before_leaving()
@@ -33,10 +33,10 @@ task keep_entry {
 var has_tried = false
 
 // Stray text isn't in any var, so the fields are replaced to be rid of it.
-pub var resets = 0
+pub var times_cleared = 0
 
-pub live span: Span? = some(@entry.span(desk.length)) catch _ { none }
-pub live problem = if @has_tried { problem_with(@entry, desk.length) } else { none }
+pub live span: Span? = some(@draft.span(desk.length)) catch _ { none }
+pub live problem = if @has_tried { problem_with(@draft, desk.length) } else { none }
 
 fn problem_with(filled: Draft, length: Size) -> Problem? {
   _ = filled.mark(length) catch found { return found }
@@ -46,7 +46,7 @@ fn problem_with(filled: Draft, length: Size) -> Problem? {
 pub fn go_to(next: Step) {
   if next == @step { return }
   @step = next
-  clear_draft()
+  drop_draft_with_warning()
 }
 
 pub fn go_on() {
@@ -63,32 +63,35 @@ fn describe(filled: Draft) -> Text {
   if name is some(picked) { "{picked}, {span_text(from, to)}" } else { span_text(from, to) }
 }
 
-// Every new entry begins here. If a hidden part were dropped unnoticed, it could get a surface.
+// Every new draft begins here. If a hidden part were dropped unnoticed, it could get a surface.
 fn begin(next: Draft) {
-  if @is_unmarked { warn("{describe(@entry)} wasn’t marked.") }
+  if @is_unmarked { warn("{describe(@draft)} wasn’t marked.") }
 
-  @entry = next
+  @draft = next
   @given = next
   @has_tried = false
 }
 
-pub fn clear_draft() {
-  begin(if @step is :ask(topic) { Draft(desk.current.survey, topic) } else { Draft {} })
+fn first_offer() -> Draft {
+  if @step is :ask(topic) { Draft(desk.current.survey, topic) } else { Draft {} }
 }
 
-// Clears the entry with no warning, for when she herself has finished with it.
-pub fn dismiss_draft() {
-  @entry = @given
-  clear_draft()
+// For when the step or the road changes under her. She's warned only if she loses something.
+pub fn drop_draft_with_warning() { begin(first_offer()) }
+
+// For when she herself has finished with it, as by Cancel. The first open part is offered next.
+pub fn drop_draft_quietly() {
+  @draft = @given
+  begin(first_offer())
 }
 
-// Takes back what she has filled in. The same part is offered again, and she isn't warned.
-pub fn reset_draft() {
+// For the Clear button. The same part is offered again, and she isn't warned.
+pub fn clear_form() {
   claim never uses Storage.set
 
-  @entry = @given
+  @draft = @given
   @has_tried = false
-  @resets += 1
+  @times_cleared += 1
 }
 
 pub fn reopen(mark: Mark) {
@@ -97,18 +100,18 @@ pub fn reopen(mark: Mark) {
   Window.focus("step-heading")
 }
 
-pub fn choose(answer: Answer) { @entry.choice = answer }
+pub fn choose(answer: Answer) { @draft.choice = answer }
 
 pub fn set_span(from: Int?, to: Int?) {
-  @entry = Draft { ..@entry, from, to, has_stray_text: false }
+  @draft = Draft { ..@draft, from, to, has_stray_text: false }
 }
 
 // Returns false if the answer wasn't marked.
 pub fn submit() -> Bool {
   @has_tried = true
-  mark = @entry.mark(desk.length) catch _ { return false }
-  replaces = @entry.replaces
-  dismiss_draft()
+  mark = @draft.mark(desk.length) catch _ { return false }
+  replaces = @draft.replaces
+  drop_draft_quietly()
   is_marked = match replaces {
     some(before) => desk.change(road => road.survey.revise(before, mark))
     none => desk.change(road => road.survey.add(mark))
@@ -120,31 +123,19 @@ pub fn submit() -> Bool {
 }
 
 pub fn remove(mark: Mark) {
-  dismiss_draft()
+  drop_draft_quietly()
   desk.change(road => road.survey.remove(mark))
-}
-
-// With her line open, a pasted place is kept out of its field, and this gives its distance instead.
-fn take_place(event: TextEvent) -> Int? {
-  traced = try desk.current.line
-  meaning = pasted.meaning_of(event.text, traced.value)
-  if meaning != :not_a_place { event.prevent_default() }
-  if meaning == :too_far {
-    warn("That place is too far from your line. It has to be within 50 m, with its latitude first.")
-  }
-
-  if meaning is :meter(meter) { meter } else { none }
 }
 
 // These are here because only a var's own file can tie a field to it.
 pub view SpanFields() {
   fn look_for_stray_text() {
-    @entry.has_stray_text = not Window.find(".where input:invalid", "").is_empty()
+    @draft.has_stray_text = not Window.find(".where input:invalid", "").is_empty()
   }
 
   // Stet takes such text away when a click changes the page, and no event says so.
   task follow_stray_text {
-    run while @entry.has_stray_text
+    run while @draft.has_stray_text
 
     loop {
       await sleep(100ms)
@@ -152,28 +143,34 @@ pub view SpanFields() {
     }
   }
 
+  <DistanceField label="Starts at" distance={edit @draft.from} on.input={look_for_stray_text()}/>
+  <DistanceField label="Stops at" distance={edit @draft.to} on.input={look_for_stray_text()}/>
+}
+
+view DistanceField(label: Str, edit distance: Int?, on.input) {
+  // With her line open, a pasted place is kept out of the field, which gets its distance instead.
+  fn paste_place_or_warn(event: TextEvent) {
+    traced = desk.current.line else return
+    match pasted.meaning_of(event.text, traced.value) {
+      :not_a_place => return
+      :meter(meter) => @distance = meter
+      :too_far => warn(
+        "That place is too far from your line. It has to be within 50 m, with its latitude first."
+      )
+    }
+
+    event.prevent_default()
+  }
+
   <label>
-    "Starts at"
+    {label}
     <span class="input">
       <input
-        aria-label="Starts at"
+        aria-label={label}
         inputmode="numeric"
-        value={edit @entry.from}
-        on.input={look_for_stray_text()}
-        on.paste={if take_place(event) is some(meter) { @entry.from = meter }}
-      />
-      <span>"m"</span>
-    </span>
-  </label>
-  <label>
-    "Stops at"
-    <span class="input">
-      <input
-        aria-label="Stops at"
-        inputmode="numeric"
-        value={edit @entry.to}
-        on.input={look_for_stray_text()}
-        on.paste={if take_place(event) is some(meter) { @entry.to = meter }}
+        value={edit @distance}
+        on.input={on.input()}
+        on.paste={paste_place_or_warn(event)}
       />
       <span>"m"</span>
     </span>

@@ -12,7 +12,7 @@ const least_drag = 4.0
 data Drag { pointer: Int, first_x: F64, first_y: F64, before: Draft, has_moved: Bool = false }
 
 fn begin_drag(event: PointerEvent) -> Drag {
-  Drag { pointer: event.id, first_x: event.x, first_y: event.y, before: interview.entry }
+  Drag { pointer: event.id, first_x: event.x, first_y: event.y, before: interview.draft }
 }
 
 // A finger that has gone no further across than up or down may be about to scroll.
@@ -23,7 +23,7 @@ fn Drag.is_moved_by(self, event: PointerEvent) -> Bool {
 }
 
 fn Drag.take_back(self) {
-  if interview.entry != @before { interview.set_span(@before.from, @before.to) }
+  if interview.draft != @before { interview.set_span(@before.from, @before.to) }
 }
 
 // Covers its parent, whose width stands for the whole road.
@@ -76,18 +76,18 @@ pub view Handles() {
   var drag: Drag? = none
 
   live entered = {
-    low = (interview.entry.from else 0).clamp(0, desk.length)
-    Range { low, high: (interview.entry.to else desk.length).clamp(low, desk.length) }
+    low = (interview.draft.from else 0).clamp(0, desk.length)
+    Range { low, high: (interview.draft.to else desk.length).clamp(low, desk.length) }
   }
 
   task follow_draft {
-    restart on interview.entry, desk.length
+    restart on interview.draft, desk.length
 
     @range = @entered
   }
 
   fn use_range() {
-    has_low_moved = @range.low > (interview.entry.from else 0)
+    has_low_moved = @range.low > (interview.draft.from else 0)
     span = ruler.span_between(@range.low, @range.high, has_low_moved, desk.current)
     @range = Range { low: span.from, high: span.to }
     interview.set_span(span.from, span.to)

@@ -17,11 +17,11 @@ pub view Question(topic: Topic) {
       for i, answer in wording.choices(topic) key i { <Choice answer={answer}/> }
     </div>
     <div class="where">
-      <SpanFields key={interview.resets}/>
+      <SpanFields key={interview.times_cleared}/>
       <MarkButtons/>
       if interview.problem is some(problem) {
         <p class="danger" role="alert">{problem.message}</p>
-      } else if interview.entry.replaces is none {
+      } else if interview.draft.replaces is none {
         <p class="muted">
           if desk.current.line is none {
             "Pick what you see, and drag along the road or type the distances."
@@ -42,7 +42,7 @@ view Choice(answer: Answer) {
       type="radio"
       name="choice"
       aria-label={wording.name(answer)}
-      checked={interview.entry.choice == answer}
+      checked={interview.draft.choice == answer}
       on.change={interview.choose(answer)}
     />
     <Sample answer={answer}/>
@@ -51,24 +51,24 @@ view Choice(answer: Answer) {
 }
 
 view MarkButtons() {
-  if interview.entry.replaces is some(mark) {
+  if interview.draft.replaces is some(mark) {
     <button class="primary">"Save change"</button>
     <button type="button" on.click={interview.remove(mark)}>"Remove"</button>
-    <button type="button" class="ghost" on.click={interview.dismiss_draft()}>"Cancel"</button>
+    <button type="button" class="ghost" on.click={interview.drop_draft_quietly()}>"Cancel"</button>
   } else {
     // The second half of a double click would find the next answer, with nothing picked.
     <button class="primary" on.click={if event.click_count > 1 { event.prevent_default() }}>
       "Mark it"
     </button>
     if interview.is_filled_in {
-      <button type="button" class="ghost" on.click={interview.reset_draft()}>"Clear"</button>
+      <button type="button" class="ghost" on.click={interview.clear_form()}>"Clear"</button>
     }
   }
 }
 
 // Going on mustn't quietly drop an answer that she has picked.
 view NextButton() {
-  live is_pending = interview.entry.choice is not none and not interview.entry.is_nothing_to_mark()
+  live is_pending = interview.draft.choice is not none and not interview.draft.is_nothing_to_mark()
 
   fn go_on() {
     if not @is_pending or interview.submit() { interview.go_on() }

@@ -58,14 +58,14 @@ test "a swipe up from the track or a handle leaves her trees where they were" {
   expect span(tab) == "0 to 800"
 }
 
-type Entry = blank | offered | picked | stray_text | opened_mark
+type DraftKind = blank | offered | picked | stray_text | opened_mark
 
-fn begin(entry: Entry) -> BrowserTab {
+fn begin(kind: DraftKind) -> BrowserTab {
   tab = open_phone()
-  tab.click(if entry == :offered { "1. Kind" } else { "2. Hidden" })
-  if entry is :picked | :stray_text | :opened_mark { fill_in(tab, "Trees", 580, 740) }
-  if entry == :stray_text { tab.type("Starts at", "580.5") }
-  if entry == :opened_mark {
+  tab.click(if kind == :offered { "1. Kind" } else { "2. Hidden" })
+  if kind is :picked | :stray_text | :opened_mark { fill_in(tab, "Trees", 580, 740) }
+  if kind == :stray_text { tab.type("Starts at", "580.5") }
+  if kind == :opened_mark {
     tab.click("Mark it")
     tab.click("Trees, 580–740 m")
   }
@@ -81,7 +81,7 @@ fn picked(tab: BrowserTab) -> List<Text> {
 
 test "no swipe that scrolls changes what she has filled in, wherever on the strip it begins" {
   set_time_limit(120s)
-  tab = begin(each(Entry.all))
+  tab = begin(each(DraftKind.all))
   before = picked(tab)
   var rng = random.new(before.join("").size)
   for target in [css(".scene"), track(), css(".ruler"), css(".lane.asked"), css(".lane.outcome")] {

@@ -139,7 +139,7 @@ view MarkBar(mark: Mark, bar: Bar) {
     style.left="{bar_percent(bar.left)}%"
     style.width="{bar_percent(bar.width())}%"
     style.background-color={color(mark.value)}
-    class.open={interview.entry.replaces == mark}
+    class.open={interview.draft.replaces == mark}
     on.click={interview.reopen(mark)}
   >
     <span>{wording.name(mark.value)}</span>
