@@ -23,8 +23,7 @@ claim before road.Road.with_line(_, opened) { line_file.line_in returned opened 
 // Nothing goes around the desk, which keeps the undo and looks out for other tabs' work.
 claim never uses Storage.set except [desk.change, desk.step_back, desk.step_forward, desk.turn_to]
 
-// A disk takes 255 bytes for a name, and the browser silently drops a file whose name is too long.
-// It adds ".crdownload" while it saves one, and up to " (100)" if she already has one of that name.
+// No file that the page makes has a name that's too long to save. rules/download.stet says why.
 claim before Files.from_bytes(name, _, _) { name.size + ".crdownload".size + " (100)".size <= 255 }
 
 type Shortcut = undo | redo

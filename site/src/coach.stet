@@ -2,8 +2,8 @@
 import icons { Icon }
 import ./desk
 import ./rules/answers { Answer, Topic }
+import ./rules/distances { span_text }
 import ./rules/practice
-import ./rules/road { span_text }
 
 table hint(missed: Answer) -> Str {
   :way(:road)      => "All of that part is wide and even, and leads out of the village."

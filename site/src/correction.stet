@@ -4,7 +4,7 @@ import widgets/toasts
 import ./desk
 import ./losses
 import ./rules/answers { Answer, Topic }
-import ./rules/road { span_text }
+import ./rules/distances { span_text }
 import ./rules/stretches { Stretch }
 import ./rules/survey { Survey }
 import ./wording

@@ -2,9 +2,9 @@
 import ./desk
 import ./losses { warn }
 import ./rules/answers { Answer, Topic }
+import ./rules/distances { span_text }
 import ./rules/draft { Draft, Problem, Span }
 import ./rules/pasted
-import ./rules/road { span_text }
 import ./rules/survey { Mark }
 import ./wording
 

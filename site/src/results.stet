@@ -4,11 +4,13 @@ import extra/viewer_parts { CopyButton, Themed }
 import ./correction { Correction }
 import ./desk
 import ./losses { warn }
+import ./rules/distances { meters, span_text }
 import ./rules/doubts
+import ./rules/download
 import ./rules/line { Line }
 import ./rules/pieces
-import ./rules/road { labels_text, meters, span_text }
 import ./rules/stretches { Stretch }
+import ./rules/texts
 
 pub view Results() {
   <Themed>
@@ -37,13 +39,13 @@ view Stretches() {
       <h2 id="step-heading" tabindex="-1">
         "{desk.stretches.size.with_noun("stretch", "stretches")} to label"
       </h2>
-      <CopyButton label="Copy all stretches" text={() => desk.current.stretches_text()}/>
+      <CopyButton label="Copy all stretches" text={() => texts.stretches_text(desk.current)}/>
     </header>
     if desk.current.line is some(traced) {
       <Download traced={traced.value}/>
     } else {
       <p class="muted">
-        <span class="splits">{desk.current.splitting_advice()}</span>
+        <span class="splits">{texts.splitting_advice(desk.current)}</span>
         " Paste the labels into your map editor’s tag box."
       </p>
     }
@@ -61,13 +63,13 @@ view Stretches() {
 view Download(traced: Line) {
   live changed_keys = stretches.changed_keys(desk.stretches, desk.current.labels)
 
-  fn download() {
-    text = pieces.geojson(pieces.split(traced, desk.current.survey, desk.current.labels))
-    Files.download(Files.from_bytes(desk.current.file_name(), "application/geo+json", text))
+  fn save_file() {
+    text = download.geojson(pieces.split(traced, desk.current.survey, desk.current.labels))
+    Files.download(Files.from_bytes(download.file_name(desk.current), "application/geo+json", text))
   }
 
   <div class="download">
-    <button class="primary" on.click={download()}>
+    <button class="primary" on.click={save_file()}>
       <Icon name={icons.download}/>"Download my line"
     </button>
     <p>
@@ -105,7 +107,11 @@ view StretchRow(number: Int, stretch: Stretch, on.correct) {
       <button aria-label="Correct stretch {number}" on.click={on.correct()}>
         <Icon name={icons.pencil}/>"Correct"
       </button>
-      <CopyButton label="Copy stretch {number}" is_short={true} text={() => labels_text(stretch)}/>
+      <CopyButton
+        label="Copy stretch {number}"
+        is_short={true}
+        text={() => texts.labels_text(stretch)}
+      />
     </div>
   </li>
 }
@@ -125,12 +131,14 @@ view Questions() {
         for i, asked in @questions key i {
           <li>
             <h3>{span_text(asked.from, asked.to)}</h3>
-            if desk.current.whereabouts(asked) is some(place) { <p class="muted">{place}</p> }
+            if texts.whereabouts(desk.current, asked) is some(place) {
+              <p class="muted">{place}</p>
+            }
             <p>{asked.value.question}</p>
           </li>
         }
       </ol>
-      <CopyButton label="Copy the questions" text={() => desk.current.questions_text()}/>
+      <CopyButton label="Copy the questions" text={() => texts.questions_text(desk.current)}/>
     }
   </section>
 }

@@ -5,9 +5,10 @@ import widgets/dialog
 import ./desk
 import ./interview
 import ./losses { warn }
+import ./rules/distances { Length, longest, meters }
 import ./rules/line_file
 import ./rules/practice
-import ./rules/road { Length, Road, longest, meters }
+import ./rules/road { Road }
 
 pub view Start() {
   match desk.sheet {

@@ -6,8 +6,8 @@ import ./picture/picture { Picture }
 import ./picture/shape { Shape }
 import ./rules/answers { Answer, Topic }
 import ./rules/bars { Bar }
+import ./rules/distances { meters, span_text }
 import ./rules/practice
-import ./rules/road { meters, span_text }
 import ./rules/ruler
 import ./rules/runs { Run }
 import ./rules/stretches { Stretch }

@@ -1,7 +1,7 @@
 // The line that she traced, and how far along it each of her points is.
 import json { Json }
+import ./distances { Length }
 import ./place { Place, place_at }
-import ./road { Length }
 
 const most_points = 10_000
 

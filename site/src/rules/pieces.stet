@@ -1,7 +1,5 @@
-// Her line, split into a piece for each stretch, and the file that she gets back.
-import json { Json }
+// Her line, split into a piece for each stretch.
 import ./her_labels { HerLabels }
-import ./labeling { Labels }
 import ./line { Line, Point, hers }
 import ./stretches { Stretch }
 import ./survey { Survey }
@@ -43,19 +41,4 @@ pub fn split(traced: Line, survey: Survey, labels: HerLabels) -> List<Piece> {
   }
 
   pieces
-}
-
-data LineString is Json { type: Text = "LineString", coordinates: List<(F64, F64)> }
-data Feature is Json { type: Text = "Feature", properties: Labels, geometry: LineString }
-data FeatureCollection is Json { type: Text = "FeatureCollection", features: List<Feature> }
-
-pub fn geojson(pieces: [Piece]) -> Text {
-  features = pieces.map(piece => Feature {
-    properties: piece.stretch.value.labels,
-    geometry: LineString {
-      coordinates: piece.points.map(point => (point.place.longitude, point.place.latitude)),
-    },
-  })
-
-  json.encode(FeatureCollection { features })
 }

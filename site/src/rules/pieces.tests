@@ -1,3 +1,5 @@
+import json
+import ./download { FeatureCollection, geojson }
 import ./helpers {
   Pair, Stroke, drawn_survey, line_of, mark, meters_per_degree, pairs, properties, survey_of,
 }

@@ -1,5 +1,5 @@
+import ./distances { Length }
 import ./helpers { mark, survey_of }
-import ./road { Length }
 
 // A drag between two distances, on a road whose kind changes at `edge`.
 fn drag(pressed: F64, released: F64, length: Length, edge: Size) -> (Int, Int) {
