@@ -64,7 +64,7 @@ fn open_line(name: Str, contents: [u8]) {
 
   is_same_line = desk.current.line is some(traced) and traced.points == opened.line.points
   if not change_length(opened.line.length, it => it = it.with_line(opened)) { return }
-  if not is_same_line and desk.current.survey.has_answers_past(0) {
+  if not is_same_line and desk.current.survey.has_marks() {
     warn("Your answers are still at their old distances. Check them against this line.")
   }
 }

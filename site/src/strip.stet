@@ -46,7 +46,7 @@ pub view Overview() {
         <Shape
           traced={traced.value}
           survey={desk.current.survey}
-          labels={desk.current.labels}
+          hers={desk.current.labels}
           picked={interview.span}
         />
       </div>
@@ -80,7 +80,7 @@ view Strip() {
     <div class="legend">
       <span class="key">"Seen"</span>
       <span class="key guessed">"Guessed, or of unknown kind"</span>
-      if desk.current.survey.has_answers_past(0) {
+      if desk.current.survey.has_marks() {
         <span class="tip">"Press any answer above to change it."</span>
       }
     </div>

@@ -16,10 +16,10 @@ fn polyline(points: [Point], fitted: Frame) -> Text {
     .join(" ")
 }
 
-pub view Shape(traced: Line, survey: Survey, labels: HerLabels, picked: Span?) {
+pub view Shape(traced: Line, survey: Survey, hers: HerLabels, picked: Span?) {
   live fitted = Frame(traced.points)
   live spots = traced.points.map(place => @fitted.spot(place))
-  live all_pieces = pieces.split(traced, survey, labels)
+  live all_pieces = pieces.split(traced, survey, hers)
 
   <svg
     class="shape"

@@ -145,7 +145,8 @@ pub spec fn Line.reached_by(self, meter: Size) -> Int {
   if @meters[next] == meter { next + 1 } else { next }
 }
 
-pub spec fn hers(points: [Point]) -> [Place] {
+// The points that she traced, without those that were added for a split.
+pub spec fn traced_places(points: [Point]) -> [Place] {
   points.filter(point => not point.is_added).map(point => point.place)
 }
 
@@ -156,7 +157,7 @@ pub fn Line.part(self, from: Size, to: Size) -> List<Point> {
   claim result.size >= 2
   claim identical(result[0], @point_at(from)) and identical(result[result.size - 1], @point_at(to))
   claim every i in 1..result.size - 1 { not result[i].is_added }
-  claim identical(hers(result[1..]), @points[@reached_by(from)..@reached_by(to)])
+  claim identical(traced_places(result[1..]), @points[@reached_by(from)..@reached_by(to)])
 
   (first, last) = (@cut_at(from), @cut_at(to))
   inner = @points[first.reached()..last.before].map(place => Point { place })

@@ -3,7 +3,7 @@ import json { Node }
 import ./her_labels { HerLabels, Property }
 import ./line { Line, Refusal }
 import ./place { Place, place_at }
-import ./tags { Attributes }
+import ./xml { Attributes }
 
 type Parts = List<List<Place>>
 
@@ -101,7 +101,7 @@ fn degrees(attributes: Attributes, name: Str) -> F64? {
 // Names are ignored, so it doesn't matter if an older encoding has garbled one.
 fn gpx_contents(contents: [u8]) -> Found {
   var parts = Parts()
-  tags.each_element(contents.utf8_lossy(), (path, attributes) => match path {
+  xml.each_element(contents.utf8_lossy(), (path, attributes) => match path {
     ["gpx", "trk", "trkseg"] | ["gpx", "rte"] => parts.push([])
     ["gpx", "trk", "trkseg", "trkpt"] | ["gpx", "rte", "rtept"] => parts[parts.size - 1].push(
       checked_place(degrees(attributes, "lon"), degrees(attributes, "lat"))

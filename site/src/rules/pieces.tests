@@ -82,10 +82,10 @@ test "the file has each stretch's labels and splits, and opens as her line with 
   traced = wandering(steps)
   var survey = drawn_survey(strokes)
   survey.resize(traced.length)
-  labels = HerLabels([properties("name=Kibeho surface=paved highway=track lanes=2")])
-  file = geojson(split(traced, survey, labels))
+  hers = HerLabels([properties("name=Kibeho surface=paved highway=track lanes=2")])
+  file = geojson(split(traced, survey, hers))
   features = json.decode_strict<FeatureCollection>(file).features
-  listed = stretches.of(survey, labels)
+  listed = stretches.of(survey, hers)
   expect features.size == listed.size
 
   var expected = pairs(traced.points)

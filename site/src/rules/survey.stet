@@ -66,6 +66,8 @@ pub fn Survey.shared_answer(self, topic: Topic, from: Size, to: Size) -> Answer?
   only.value
 }
 
+pub fn Survey.has_marks(self) -> Bool { @has_answers_past(0) }
+
 pub fn Survey.has_answers_past(self, distance: Size) -> Bool {
   // This decides whether she's told that a shorter road has dropped some of her answers.
   claim result == any meter in distance..@length() { @seen.at(meter) != some(Seen {}) }
