@@ -1,9 +1,14 @@
 """Serves the built site, and drives Chromium through the DevTools pipe, for the scripts here."""
-import contextlib, fcntl, functools, http.server, json, os, select, shutil, signal, subprocess
-import sys, threading, time
+import atexit, contextlib, fcntl, functools, http.server, json, os, pathlib, select, shutil, signal
+import subprocess, sys, tempfile, threading, time
 
 CHROMIUM = os.environ.get("CHROME_PATH") or shutil.which("chromium")
 PATIENCE = 30  # In seconds.
+
+# Each script has a folder of its own, which goes when it ends. All its browsers share the profile.
+FOLDER = pathlib.Path(tempfile.mkdtemp())
+PROFILE = FOLDER / "profile"
+atexit.register(shutil.rmtree, FOLDER, ignore_errors=True)
 
 
 class Tab:
@@ -28,23 +33,37 @@ class Tab:
             if reply.get("id") == self.sent:
                 return reply.get("result", {})
 
+    def evaluate(self, expression):
+        """Gives a script's value, or None if it has none."""
+        return self.result_of(expression).get("value")
+
+    def result_of(self, expression):
+        reply = self.call("Runtime.evaluate", expression=expression)
+        assert "exceptionDetails" not in reply, reply["exceptionDetails"]
+        return reply.get("result", {})
+
     def find(self, label, then=""):
         """Waits for the control that has this label."""
         expression = f"""(found => found && (found{then}, true))(
             [...document.querySelectorAll("button, input")]
               .find(it => (it.ariaLabel ?? it.textContent).trim() == {json.dumps(label)}))"""
-        deadline = time.monotonic() + PATIENCE
-        while not self.call("Runtime.evaluate", expression=expression).get("result", {}).get("value"):
-            assert time.monotonic() < deadline, f"the page doesn't have {label}"
-            time.sleep(0.1)
+        wait_until(lambda: self.evaluate(expression), f"the page to have {label}")
 
     def click(self, *labels):
         for label in labels:
             self.find(label, then=".click()")
 
+    def resize(self, width, height, is_phone=False):
+        size = {"width": width, "height": height, "deviceScaleFactor": 1, "mobile": is_phone}
+        self.call("Emulation.setDeviceMetricsOverride", **size)
 
-def evaluate(tab, expression):
-    return tab.call("Runtime.evaluate", expression=expression).get("result", {})
+    def open_line(self, name, geojson):
+        """Gives a file to Open my line, which has to be showing."""
+        path = FOLDER / name
+        path.write_text(json.dumps(geojson))
+        self.find("Open my line")
+        field = self.result_of("document.querySelector('input[type=file]')")["objectId"]
+        self.call("DOM.setFileInputFiles", files=[str(path)], objectId=field)
 
 
 def wait_until(is_done, what):
@@ -55,7 +74,7 @@ def wait_until(is_done, what):
 
 
 @contextlib.contextmanager
-def browser(profile):
+def browser():
     """Opens the page, and afterward kills the browser with no chance to write anything."""
     (its_commands, commands), (replies, its_replies) = os.pipe(), os.pipe()
 
@@ -64,7 +83,7 @@ def browser(profile):
         os.dup2(ends[0], 3)
         os.dup2(ends[1], 4)
 
-    flags = ["--headless", "--no-sandbox", "--remote-debugging-pipe", f"--user-data-dir={profile}"]
+    flags = ["--headless", "--no-sandbox", "--remote-debugging-pipe", f"--user-data-dir={PROFILE}"]
     process = subprocess.Popen(
         [CHROMIUM, "--disable-background-networking", *flags],
         preexec_fn=connect, close_fds=False, start_new_session=True, stderr=subprocess.DEVNULL,

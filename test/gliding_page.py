@@ -3,8 +3,8 @@
 
 In a page test, the page stops as soon as the finger lifts.
 """
-import tempfile, time
-from driver import browser, evaluate, wait_until
+import time
+from driver import browser, wait_until
 
 # The page is made long and the track is pinned, so that a slow machine can still hit it in time.
 SET_UP = """
@@ -34,29 +34,27 @@ def flick(tab):
 def tap_track(tab):
     touch(tab, "touchStart", (100, 12))
     touch(tab, "touchEnd")
-    wait_until(lambda: not evaluate(tab, "window.isGliding").get("value"), "the page to stop")
+    wait_until(lambda: not tab.evaluate("window.isGliding"), "the page to stop")
 
 
 def distances(tab):
     fields = "[...document.querySelectorAll('.where input')].map(it => it.value).join(' to ')"
-    return evaluate(tab, fields)["value"]
+    return tab.evaluate(fields)
 
 
-with tempfile.TemporaryDirectory(ignore_cleanup_errors=True) as profile:
-    with browser(profile) as tab:
-        size = {"width": 390, "height": 664, "deviceScaleFactor": 1, "mobile": True}
-        tab.call("Emulation.setDeviceMetricsOverride", **size)
-        tab.call("Emulation.setTouchEmulationEnabled", enabled=True)
-        tab.click("1. Kind")
-        tab.find("Start handle")
-        evaluate(tab, SET_UP)
-        time.sleep(0.5)
-        flick(tab)
-        tap_track(tab)
-        assert evaluate(tab, "landed")["value"] == "range true", "it missed the gliding track"
-        assert distances(tab) == "0 to 800"
+with browser() as tab:
+    tab.resize(390, 664, is_phone=True)
+    tab.call("Emulation.setTouchEmulationEnabled", enabled=True)
+    tab.click("1. Kind")
+    tab.find("Start handle")
+    tab.evaluate(SET_UP)
+    time.sleep(0.5)
+    flick(tab)
+    tap_track(tab)
+    assert tab.evaluate("landed") == "range true", "it missed the gliding track"
+    assert distances(tab) == "0 to 800"
 
-        # On a page that's still, the same tap moves a handle.
-        time.sleep(0.5)
-        tap_track(tab)
-        wait_until(lambda: distances(tab) != "0 to 800", "the handle to move")
+    # On a page that's still, the same tap moves a handle.
+    time.sleep(0.5)
+    tap_track(tab)
+    wait_until(lambda: distances(tab) != "0 to 800", "the handle to move")

@@ -3,23 +3,22 @@
 
 A page test can't kill its browser, so this drives one through the DevTools pipe.
 """
-import tempfile, time
+import time
 from driver import browser
 
 SHEETS = ["Practice road", "My road"]
 
-with tempfile.TemporaryDirectory(ignore_cleanup_errors=True) as profile:
-    with browser(profile) as tab:
-        # Chromium writes a page's first saves after five seconds, and may hold later ones a minute.
-        tab.click("See it finished")
-        time.sleep(7)
-        tab.click("Start over", "Clear this road")
-        tab.find("Stretch 1, 0–800 m")
-        for sheet in SHEETS:
-            tab.click(sheet, "1. Kind", "Path", "Mark it")
-        time.sleep(4)
+with browser() as tab:
+    # Chromium writes a page's first saves after five seconds, and may hold later ones a minute.
+    tab.click("See it finished")
+    time.sleep(7)
+    tab.click("Start over", "Clear this road")
+    tab.find("Stretch 1, 0–800 m")
+    for sheet in SHEETS:
+        tab.click(sheet, "1. Kind", "Path", "Mark it")
+    time.sleep(4)
 
-    with browser(profile) as tab:
-        for sheet, mark in zip(SHEETS, ["Path, 0–800 m", "Path, 0–1,000 m"]):
-            tab.click(sheet)
-            tab.find(mark)
+with browser() as tab:
+    for sheet, mark in zip(SHEETS, ["Path, 0–800 m", "Path, 0–1,000 m"]):
+        tab.click(sheet)
+        tab.find(mark)

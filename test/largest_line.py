@@ -3,8 +3,8 @@
 
 A page test's clock is simulated, so it can't say how long she waits.
 """
-import contextlib, json, pathlib, tempfile, time
-from driver import browser, evaluate, wait_until
+import contextlib, json, time
+from driver import FOLDER, browser, wait_until
 
 MOST_SECONDS = 2
 LABELS = {f"key{i}".ljust(255, "k"): "v" * 255 for i in range(1000)}
@@ -14,13 +14,10 @@ def equator(count):
     return [[round(30 + i * 0.00008, 5), 0] for i in range(count)]
 
 
-def open_line(tab, path, points):
+def open_labeled(tab, name, points):
     geometry = {"type": "LineString", "coordinates": points}
-    path.write_text(json.dumps({"type": "Feature", "properties": LABELS, "geometry": geometry}))
     tab.click("The road")
-    tab.find("Open my line")
-    field = evaluate(tab, "document.querySelector('input[type=file]')")["objectId"]
-    tab.call("DOM.setFileInputFiles", files=[str(path)], objectId=field)
+    tab.open_line(name, {"type": "Feature", "properties": LABELS, "geometry": geometry})
 
 
 @contextlib.contextmanager
@@ -32,35 +29,33 @@ def timed(what):
     assert seconds < MOST_SECONDS
 
 
-with tempfile.TemporaryDirectory(ignore_cleanup_errors=True) as name:
-    folder = pathlib.Path(name)
-    with browser(folder / "profile") as tab:
-        tab.call("Page.setDownloadBehavior", behavior="allow", downloadPath=name)
-        tab.click("My road")
-        open_line(tab, folder / "largest.json", equator(10_000))
-        tab.find("Stretch 1, 0–88,947 m")
+with browser() as tab:
+    tab.call("Page.setDownloadBehavior", behavior="allow", downloadPath=str(FOLDER))
+    tab.click("My road")
+    open_labeled(tab, "largest.json", equator(10_000))
+    tab.find("Stretch 1, 0–88,947 m")
 
-        tab.click("1. Kind", "Track")
-        with timed("Marking"):
-            tab.click("Mark it")
-            tab.find("Track, 0–88,947 m")
-
-        evaluate(tab, "window.isOldPage = true")
-        with timed("Reloading"):
-            tab.call("Page.reload")
-            wait_until(lambda: evaluate(tab, "!window.isOldPage").get("value"), "the reload")
-            tab.find("Track, 0–88,947 m")
-
-        download = folder / "Unnamed road, labeled.geojson"
-        with timed("Downloading"):
-            tab.click("Your labels", "Download my line")
-            wait_until(lambda: download.exists() and download.stat().st_size > 0, "the download")
-
-        [piece] = json.loads(download.read_text())["features"]
-        assert piece["geometry"]["coordinates"] == equator(10_000)
-        assert list(piece["properties"].items()) == [("highway", "track"), *LABELS.items()]
-
-        open_line(tab, folder / "too-large.json", equator(10_001))
-        refusal = "document.body.innerText.includes('Its line has over 10,000 points.')"
-        wait_until(lambda: evaluate(tab, refusal).get("value"), "the refusal")
+    tab.click("1. Kind", "Track")
+    with timed("Marking"):
+        tab.click("Mark it")
         tab.find("Track, 0–88,947 m")
+
+    tab.evaluate("window.isOldPage = true")
+    with timed("Reloading"):
+        tab.call("Page.reload")
+        wait_until(lambda: tab.evaluate("!window.isOldPage"), "the reload")
+        tab.find("Track, 0–88,947 m")
+
+    download = FOLDER / "Unnamed road, labeled.geojson"
+    with timed("Downloading"):
+        tab.click("Your labels", "Download my line")
+        wait_until(lambda: download.exists() and download.stat().st_size > 0, "the download")
+
+    [piece] = json.loads(download.read_text())["features"]
+    assert piece["geometry"]["coordinates"] == equator(10_000)
+    assert list(piece["properties"].items()) == [("highway", "track"), *LABELS.items()]
+
+    open_labeled(tab, "too-large.json", equator(10_001))
+    refusal = "document.body.innerText.includes('Its line has over 10,000 points.')"
+    wait_until(lambda: tab.evaluate(refusal), "the refusal")
+    tab.find("Track, 0–88,947 m")
