@@ -79,7 +79,7 @@ pub view Handles() {
 
   // The latest press lasts until every pointer is up, since any of them may yet be interrupted.
   var press: Press? = none
-  var pointers_down = Set<Int>()
+  var pointers_down: List<Int> = []
 
   live drafted = {
     low = (interview.draft.from else 0).clamp(0, desk.length)
@@ -129,7 +129,7 @@ pub view Handles() {
   }
 
   fn begin_press(event: PointerEvent) {
-    @pointers_down.add(event.id)
+    @pointers_down.push(event.id)
     @press = Press(event)
   }
 
@@ -148,7 +148,7 @@ pub view Handles() {
   }
 
   fn end_press(event: PointerEvent) {
-    @pointers_down.swap_remove(event.id)
+    @pointers_down.retain(pointer => pointer != event.id)
     if @pointers_down.is_empty() { @press = none }
   }
 
