@@ -52,6 +52,5 @@ pub proof fn order_is_fixed(first: Seen, second: Seen, hers: HerLabels) {
   (a, b) = (verdicts_at(first, hers), verdicts_at(second, hers))
   prove every verdict in a { verdict.1 == keys_at(first, hers).has(verdict.0) }
   prove every verdict in b { verdict.1 == keys_at(second, hers).has(verdict.0) }
-  prove every i in 0..a.size { a[i] == b[i] }
   prove a == b
 }
